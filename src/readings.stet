@@ -1,0 +1,87 @@
+// Settles morning and afternoon for a day's times. The only evidence is that they never go
+// backward.
+//
+// Every reading lies between the earliest one and the latest, so those two are all that have to be
+// found: the day has one reading exactly when they are the same.
+import ./clock { Hours, Minute, Written, can_mean, midnight }
+
+pub type Readings =
+  | impossible
+  | one(List<Minute>)
+  | several(earliest: List<Minute>, latest: List<Minute>)
+
+// A reading gives each time a minute that it could mean, in order.
+pub spec fn is_reading(times: [Written], hours: Hours, minutes: [Minute]) -> Bool {
+  minutes.size == times.size
+    and (every i in 0..times.size { can_mean(times[i], hours, minutes[i]) })
+    and (every i in 1..times.size { minutes[i - 1] <= minutes[i] })
+}
+
+pub spec fn is_only_reading(times: [Written], hours: Hours, minutes: [Minute]) -> Bool {
+  is_reading(times, hours, minutes) and every other: [Minute] {
+    if is_reading(times, hours, other) { other == minutes }
+  }
+}
+
+pub fn find(times: [Written], hours: Hours) -> Readings {
+  claim match result {
+    :impossible => every minutes: [Minute] { not is_reading(times, hours, minutes) }
+    :one(minutes) => is_only_reading(times, hours, minutes)
+    :several(first, last) =>
+      first != last and is_reading(times, hours, first) and is_reading(times, hours, last)
+  }
+
+  first = earliest(times, hours) else return :impossible
+  last = latest(times, hours) else return :impossible
+  if first == last { :one(first) } else { :several(first, last) }
+}
+
+fn earliest(times: [Written], hours: Hours) -> List<Minute>? {
+  claim if result is some(minutes) { is_reading(times, hours, minutes) }
+  claim every other: [Minute] {
+    if is_reading(times, hours, other) {
+      result is some(minutes) and every i in 0..times.size { minutes[i] <= other[i] }
+    }
+  }
+
+  var minutes = List<Minute>()
+  for at, time in times {
+    invariant is_reading(times[..at], hours, minutes)
+    invariant every other: [Minute] {
+      if is_reading(times, hours, other) {
+        every i in 0..at { minutes[i] <= other[i] }
+      }
+    }
+
+    previous = minutes.last() else 0
+    minutes.push(try time.meanings(hours).filter(minute => minute >= previous).min())
+  }
+
+  minutes
+}
+
+fn latest(times: [Written], hours: Hours) -> List<Minute>? {
+  claim if result is some(minutes) { is_reading(times, hours, minutes) }
+  claim every other: [Minute] {
+    if is_reading(times, hours, other) {
+      result is some(minutes) and every i in 0..times.size { other[i] <= minutes[i] }
+    }
+  }
+
+  var minutes: List<Minute> = List.filled(times.size, midnight)
+  for at, time in reverse times {
+    invariant minutes.size == times.size
+    invariant every i in at..times.size { can_mean(times[i], hours, minutes[i]) }
+    invariant every i in at + 1..times.size { minutes[i - 1] <= minutes[i] }
+    invariant every other: [Minute] {
+      if is_reading(times, hours, other) {
+        every i in at..times.size { other[i] <= minutes[i] }
+      }
+    }
+
+    next = minutes.get(at + 1) else midnight
+    minutes[at] = try time.meanings(hours).filter(minute => minute <= next).max()
+  }
+
+  minutes
+}
