@@ -1,0 +1,112 @@
+// Splits a diary into a page for each date, and reads the mark on each line.
+import time
+import ./clock { Written, midnight }
+
+pub const break_name = "break"
+
+pub type Party = client(Text) | nobody
+
+// What some time was spent on. A break is nobody's.
+pub data Task { party: Party, note: Text = "" }
+
+// A number of minutes that a day could hold.
+pub type Length = Int where 1 <= it <= midnight
+
+pub type Mark =
+  | start(Task)            // + acme
+  | interrupt(Task)        // > bolt
+  | resume                 // <
+  | resume_named(Party)    // < acme
+  | correct(Length, Task)  // ~ 20 crane
+  | stop                   // .
+
+pub data Entry { line: Int, time: Written, mark: Mark }
+pub data Line { number: Int, text: Text }
+
+// A date's line, and all the lines from there to the next date.
+pub data Page { date: time.Date, heading: Line, body: List<Line> = [] }
+
+// The preamble has the comments and blank lines before the first date.
+pub data Diary { preamble: List<Line> = [], pages: List<Page> = [] }
+
+pub data NoDate { line: Int }
+pub data BadLine { line: Int, flaw: Flaw }
+
+pub table Flaw | message: Str {
+  not_a_time   | "expected a date such as 2027-01-04, or a time such as 9, 9:15, 2p or 14:30"
+  not_a_mark   | "expected + CLIENT, > CLIENT, <, < CLIENT, ~ MINUTES CLIENT or . after the time"
+  not_a_length | "expected a number of minutes from 1 to 1440 after ~"
+}
+
+pub fn Party.named(word: Str) -> Party {
+  if word == break_name { :nobody } else { :client(word) }
+}
+
+pub fn Party.name(self) -> Str {
+  match self {
+    :client(name) => name
+    :nobody => break_name
+  }
+}
+
+pub fn Line.is_comment(self) -> Bool { @text.trim().starts_with("#") }
+
+fn Line.is_ignored(self) -> Bool { @text.is_blank() or @is_comment() }
+
+fn Line.date(self) -> time.Date? {
+  date = try time.Date.parse(@text.trim())
+
+  // Python has no year 0, so the old reader and writer couldn't be given that day.
+  if date.year == 0 { none } else { date }
+}
+
+pub fn parse(text: Str) -> Diary {
+  var diary = Diary {}
+  for index, line_text in text.lines() {
+    line = Line { number: index + 1, text: line_text }
+    if line.date() is some(date) {
+      diary.pages.push(Page { date, heading: line })
+    } else if edit diary.pages.last() is some(page) {
+      page.body.push(line)
+    } else if line.is_ignored() {
+      diary.preamble.push(line)
+    } else {
+      fail NoDate { line: line.number }
+    }
+  }
+
+  diary
+}
+
+pub fn Page.entries(self) -> List<Entry> {
+  var entries = List<Entry>()
+  for line in @body {
+    if line.is_ignored() { continue }
+    entries.push(parse_entry(line) catch flaw { fail BadLine { line: line.number, flaw } })
+  }
+
+  entries
+}
+
+fn parse_entry(line: Line) -> Entry {
+  words = line.text.words().list()
+  time = clock.parse_time(words[0]) else fail Flaw.not_a_time
+  Entry { line: line.number, time, mark: parse_mark(words[1..]) }
+}
+
+fn parse_mark(words: [Str]) -> Mark {
+  match words {
+    ["+", name, ..] => :start(task(name, words[2..]))
+    [">", name, ..] => :interrupt(task(name, words[2..]))
+    ["<"] => :resume
+    ["<", name] => :resume_named(Party.named(name))
+    ["~", minutes, name, ..] =>
+      :correct(parse_length(minutes) else fail Flaw.not_a_length, task(name, words[3..]))
+    ["."] => :stop
+    else => fail Flaw.not_a_mark
+  }
+}
+
+fn parse_length(word: Str) -> Length? { Length.of(try word.bytes.parse_digits(10)) }
+
+fn task(name: Str, note: [Str]) -> Task { Task { party: Party.named(name), note: note.join(" ") } }

@@ -1,0 +1,35 @@
+fn mark_of(text: Str) -> Mark { parse_entry(Line { number: 1, text }).mark }
+
+test "each mark is read" {
+  acme = Task { party: :client("acme") }
+  expect mark_of("9 + acme") == :start(acme)
+  expect mark_of("\t9  >  acme  room   #4 ") == :interrupt(Task { ..acme, note: "room #4" })
+  expect mark_of("9 > break lunch") == :interrupt(Task { party: :nobody, note: "lunch" })
+  expect mark_of("9 <") == :resume
+  expect mark_of("9 < acme") == :resume_named(:client("acme"))
+  expect mark_of("9 ~ 20 acme") == :correct(20, acme)
+  expect mark_of("9 .") == :stop
+}
+
+test "a line that isn't shorthand is refused" {
+  expect mark_of(each("noon .", "2027-02-30", "0000-01-01", "+ acme")) fails Flaw.not_a_time
+  expect mark_of(each("9", "9 +", "9 +acme", "9 < a b", "9 . a", "9 ~ 20")) fails Flaw.not_a_mark
+  expect mark_of("9 ~ {each("0", "-5", "1441", "1h")} acme") fails Flaw.not_a_length
+}
+
+test "pages keep their line numbers" {
+  diary = parse("\u{feff}# January\r\n2027-01-04\r\n9 + a\r\n\r\n # hm\r\n5 .\r\n2027-01-05 ")
+  expect diary.preamble == [Line { number: 1, text: "# January" }]
+  expect diary.pages.map(page => "{page.date} {page.heading.number}")
+    == ["2027-01-04 2", "2027-01-05 7"]
+  expect diary.pages[0].entries().map(entry => entry.line) == [3, 6]
+}
+
+test "a bad line spoils only its own page" {
+  pages = parse("2027-01-04\n9 ?\n2027-01-05\n9 + a").pages
+  expect pages[0].entries() fails BadLine { line: 2, flaw: :not_a_mark }
+  expect pages[1].entries().size == 1
+}
+
+expect parse("\n9 + acme\n2027-01-04") fails NoDate { line: 2 }
+expect parse("") == Diary {}
