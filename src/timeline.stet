@@ -1,0 +1,120 @@
+// A day's time so far, as intervals that cover it with no gap and no overlap.
+import ./clock { Minute }
+import ./diary { Length, Party, Task }
+
+// The diary lines that gave an interval its start and its end.
+pub data Source { first: Int, last: Int }
+
+// It has the minutes from its start up to, but not including, its end.
+pub data Interval { start: Minute, end: Minute, task: Task, source: Source } where start < end
+
+pub fn Interval.minutes(self) -> Int { @end - @start }
+
+pub spec fn Interval.covers(self, minute: Int) -> Bool { @start <= minute < @end }
+
+pub type Timeline {
+  pub readonly start: Minute,
+  pub readonly end: Minute,
+  pub readonly intervals: List<Interval> = [],
+}
+  claim tiles(@intervals, @start, @end)
+
+spec fn tiles(intervals: [Interval], start: Int, end: Int) -> Bool {
+  (if intervals.size == 0 {
+    start == end
+  } else {
+    intervals[0].start == start and intervals[intervals.size - 1].end == end
+  })
+    and (every i in 1..intervals.size { intervals[i - 1].end == intervals[i].start })
+    and (every interval in intervals { start <= interval.start and interval.end <= end })
+    and (every j in 0..intervals.size {
+      every i in 0..j { intervals[i].end <= intervals[j].start }
+    })
+    and intervals.sum(interval => interval.minutes()) == end - start
+}
+
+pub spec fn Timeline.gives(self, minute: Int, task: Task) -> Bool {
+  any interval in @intervals { interval.covers(minute) and interval.task == task }
+}
+
+pub fn Timeline.new(start: Minute) -> Timeline {
+  claim result.start == start and result.end == start
+
+  Timeline { start, end: start }
+}
+
+// Gives the task the minutes from the timeline's end until a later time, or the same one.
+pub fn Timeline.extend(edit self, until: Minute, task: Task, source: Source) {
+  require @end <= until
+  claim @start == old @start and @end == until
+  claim @intervals
+    == old @intervals
+      + if old @end == until {
+        []
+      } else {
+        [Interval { start: old @end, end: until, task, source }]
+      }
+
+  if @end == until { return }
+  @intervals.push(Interval { start: @end, end: until, task, source })
+  @end = until
+}
+
+// Gives the task the last minutes, whoever had them.
+pub fn Timeline.correct(edit self, minutes: Length, task: Task, line: Int) {
+  require minutes <= @end - @start
+  claim @start == old @start and @end == old @end
+  claim every minute: Int, owner: Task {
+    @gives(minute, owner)
+      == if @end - minutes <= minute < @end {
+        owner == task
+      } else {
+        (old self).gives(minute, owner)
+      }
+  }
+
+  end = @end
+  @cut_back(end - minutes, line)
+  @extend(end, task, Source { first: line, last: line })
+}
+
+fn Timeline.cut_back(edit self, end: Minute, line: Int) {
+  require @start <= end <= @end
+  claim @start == old @start and @end == end
+  claim every minute: Int, owner: Task {
+    @gives(minute, owner) == (minute < end and (old self).gives(minute, owner))
+  }
+
+  while @end > end {
+    invariant tiles(@intervals, @start, @end) and @start == old @start and end <= @end
+    invariant every minute: Int, owner: Task {
+      @gives(minute, owner) == (minute < @end and (old self).gives(minute, owner))
+    }
+
+    last = @intervals.pop() else panic("a timeline that has minutes has an interval")
+    @end = last.start
+    if last.start < end {
+      @extend(end, last.task, Source { ..last.source, last: line })
+    }
+  }
+}
+
+pub fn Timeline.span(self) -> Int { @end - @start }
+
+pub fn Timeline.minutes_for(self, party: Party) -> Int {
+  @intervals.sum(interval => if interval.task.party == party { interval.minutes() } else { 0 })
+}
+
+pub fn Timeline.breaks(self) -> Int { @minutes_for(:nobody) }
+
+pub fn Timeline.worked(self) -> Int {
+  @intervals.sum(interval => if interval.task.party is :client(_) { interval.minutes() } else { 0 })
+}
+
+pub proof fn no_minute_has_two_owners(timeline: Timeline, minute: Int, a: Task, b: Task) {
+  claim if timeline.gives(minute, a) and timeline.gives(minute, b) { a == b }
+}
+
+pub proof fn work_and_breaks_fill_the_span(timeline: Timeline) {
+  claim timeline.worked() + timeline.breaks() == timeline.end - timeline.start
+}
