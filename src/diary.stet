@@ -24,7 +24,13 @@ pub data Entry { line: Int, time: Written, mark: Mark }
 pub data Line { number: Int, text: Text }
 
 // A date's line, and all the lines from there to the next date.
-pub data Page { date: time.Date, heading: Line, body: List<Line> = [] }
+pub data Page {
+  date: time.Date,
+  heading: Line,
+  body: List<Line> = [],
+  entries: List<Entry> = [],
+  bad_lines: List<BadLine> = [],
+}
 
 // The preamble has the comments and blank lines before the first date.
 pub data Diary { preamble: List<Line> = [], pages: List<Page> = [] }
@@ -67,7 +73,7 @@ pub fn parse(text: Str) -> Diary {
     if line.date() is some(date) {
       diary.pages.push(Page { date, heading: line })
     } else if edit diary.pages.last() is some(page) {
-      page.body.push(line)
+      page.add(line)
     } else if line.is_ignored() {
       diary.preamble.push(line)
     } else {
@@ -78,14 +84,15 @@ pub fn parse(text: Str) -> Diary {
   diary
 }
 
-pub fn Page.entries(self) -> List<Entry> {
-  var entries = List<Entry>()
-  for line in @body {
-    if line.is_ignored() { continue }
-    entries.push(parse_entry(line) catch flaw { fail BadLine { line: line.number, flaw } })
+fn Page.add(edit self, line: Line) {
+  @body.push(line)
+  if line.is_ignored() { return }
+  entry = parse_entry(line) catch flaw {
+    @bad_lines.push(BadLine { line: line.number, flaw })
+    return
   }
 
-  entries
+  @entries.push(entry)
 }
 
 fn parse_entry(line: Line) -> Entry {

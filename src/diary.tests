@@ -22,13 +22,14 @@ test "pages keep their line numbers" {
   expect diary.preamble == [Line { number: 1, text: "# January" }]
   expect diary.pages.map(page => "{page.date} {page.heading.number}")
     == ["2027-01-04 2", "2027-01-05 7"]
-  expect diary.pages[0].entries().map(entry => entry.line) == [3, 6]
+  expect diary.pages[0].entries.map(entry => entry.line) == [3, 6]
 }
 
 test "a bad line spoils only its own page" {
-  pages = parse("2027-01-04\n9 ?\n2027-01-05\n9 + a").pages
-  expect pages[0].entries() fails BadLine { line: 2, flaw: :not_a_mark }
-  expect pages[1].entries().size == 1
+  pages = parse("2027-01-04\n9 ?\n?\n2027-01-05\n9 + a").pages
+  expect pages[0].bad_lines
+    == [BadLine { line: 2, flaw: :not_a_mark }, BadLine { line: 3, flaw: :not_a_time }]
+  expect pages[1].entries.size == 1 and pages[1].bad_lines.is_empty()
 }
 
 expect parse("\n9 + acme\n2027-01-04") fails NoDate { line: 2 }

@@ -6,7 +6,7 @@
 import ./clock { Hours, Minute, Written, can_mean, midnight }
 
 pub type Readings =
-  | impossible
+  | impossible(at: Size)  // the position of the first time that can't follow those before it
   | one(List<Minute>)
   | several(earliest: List<Minute>, latest: List<Minute>)
 
@@ -25,22 +25,24 @@ pub spec fn is_only_reading(times: [Written], hours: Hours, minutes: [Minute]) -
 
 pub fn find(times: [Written], hours: Hours) -> Readings {
   claim match result {
-    :impossible => every minutes: [Minute] { not is_reading(times, hours, minutes) }
+    :impossible(_) => every minutes: [Minute] { not is_reading(times, hours, minutes) }
     :one(minutes) => is_only_reading(times, hours, minutes)
     :several(first, last) =>
       first != last and is_reading(times, hours, first) and is_reading(times, hours, last)
   }
 
-  first = earliest(times, hours) else return :impossible
-  last = latest(times, hours) else return :impossible
+  first = earliest(times, hours) catch e { return :impossible(e.at) }
+  last = latest(times, hours) else panic("times that have a reading have a latest one")
   if first == last { :one(first) } else { :several(first, last) }
 }
 
-fn earliest(times: [Written], hours: Hours) -> List<Minute>? {
-  claim if result is some(minutes) { is_reading(times, hours, minutes) }
+type OutOfOrder { at: Size }
+
+fn earliest(times: [Written], hours: Hours) -> List<Minute> {
+  claim if succeeds { is_reading(times, hours, result) }
   claim every other: [Minute] {
     if is_reading(times, hours, other) {
-      result is some(minutes) and every i in 0..times.size { minutes[i] <= other[i] }
+      succeeds and every i in 0..times.size { result[i] <= other[i] }
     }
   }
 
@@ -54,7 +56,8 @@ fn earliest(times: [Written], hours: Hours) -> List<Minute>? {
     }
 
     previous = minutes.last() else 0
-    minutes.push(try time.meanings(hours).filter(minute => minute >= previous).min())
+    next = time.meanings(hours).filter(minute => minute >= previous).min()
+    minutes.push(next else fail OutOfOrder { at })
   }
 
   minutes

@@ -5,7 +5,7 @@ fn shown(minutes: [Minute]) -> Text { minutes.map(minute => clock.time_text(minu
 fn read(words: Str, hours: Hours = any_hour) -> Text {
   times = words.words().map(word => clock.parse_time(word) else panic("that's a time"))
   match find(times, hours) {
-    :impossible => "impossible"
+    :impossible(at) => "impossible at {at}"
     :one(minutes) => shown(minutes)
     :several(first, last) => "{shown(first)} or {shown(last)}"
   }
@@ -35,11 +35,12 @@ test "equal times may be twelve hours apart" {
 test "the hours rule readings out" {
   office = Hours { first: 7 * 60, last: 19 * 60 }
   expect read("9 11", office) == "09:00 11:00"
-  expect read("9 8", office) == "impossible"
+  expect read("9 8", office) == "impossible at 1"
 }
 
 test "times can't go backward or past midnight" {
-  expect read(each("10p 1", "11 10 9", "14:00 13:59")) == "impossible"
+  expect read(each("10p 1", "14:00 13:59 15:00")) == "impossible at 1"
+  expect read("11 10 9") == "impossible at 2"
 }
 
 expect read("") == ""
