@@ -1,0 +1,73 @@
+// Follows a day's marks, once their times are settled, to find whose each minute was.
+import ./clock { Minute }
+import ./diary { Entry, Mark, Task }
+import ./timeline { Source, Timeline }
+
+pub data BadMark { line: Int, mistake: Mistake }
+
+pub table Mistake      | message: Str {
+  nothing_to_interrupt | "there is nothing to interrupt"
+  nothing_to_resume    | "there is no such interrupted work to resume"
+  nothing_to_stop      | "there is nothing to stop"
+  before_the_day       | "this correction reaches back before the day's first mark"
+  never_stops          | "the day has no stop mark after this"
+}
+
+// The last task is the one in hand, and each of the others was interrupted by the next.
+type OpenTasks { tasks: List<Task> = [] }
+
+// The time between a stop and the next start is a break.
+fn OpenTasks.current(self) -> Task { @tasks.last() else Task { party: :nobody } }
+
+fn OpenTasks.apply(edit self, mark: Mark) {
+  match mark {
+    :start(task) => {
+      _ = @tasks.pop()
+      @tasks.push(task)
+    }
+    :interrupt(task) => {
+      if @tasks.is_empty() { fail Mistake.nothing_to_interrupt }
+      @tasks.push(task)
+    }
+    :resume => @resume(_ => true)
+    :resume_named(party) => @resume(task => task.party == party)
+    :stop => {
+      if @tasks.is_empty() { fail Mistake.nothing_to_stop }
+      @tasks.clear()
+    }
+    :correct(_, _) => {}  // It changes the past, and the task in hand goes on.
+  }
+}
+
+// Ends the task in hand, and goes back to the most recently interrupted one that is wanted.
+fn OpenTasks.resume(edit self, is_wanted: fn(Task) -> Bool) {
+  _ = @tasks.pop()
+  at = @tasks.find_last_where(is_wanted) else fail Mistake.nothing_to_resume
+  @tasks.truncate(at + 1)
+}
+
+// `minutes` has the settled time of each entry.
+pub fn follow(entries: [Entry], minutes: [Minute]) -> Timeline {
+  require entries.size == minutes.size and not entries.is_empty()
+  claim if succeeds {
+    result.start == minutes[0] and result.end == minutes[minutes.size - 1]
+  }
+
+  var timeline = Timeline.new(minutes[0]), open = OpenTasks {}, previous_line = entries[0].line
+  for at, entry in entries {
+    invariant timeline.start == minutes[0] and timeline.end == minutes[max(at - 1, 0)]
+
+    line = entry.line
+    timeline.extend(minutes[at], open.current(), Source { first: previous_line, last: line })
+    open.apply(entry.mark) catch mistake { fail BadMark { line, mistake } }
+    if entry.mark is :correct(length, task) {
+      if length > timeline.span() { fail BadMark { line, mistake: :before_the_day } }
+      timeline.correct(length, task, line)
+    }
+
+    previous_line = line
+  }
+
+  if not open.tasks.is_empty() { fail BadMark { line: previous_line, mistake: :never_stops } }
+  timeline
+}
