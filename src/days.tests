@@ -1,0 +1,30 @@
+fn outcomes(text: Str) -> List<Outcome> {
+  read(diary.parse(text.replace(";", "\n")).pages, clock.any_hour).map(day => day.outcome)
+}
+
+fn outcome(marks: Str) -> Outcome { outcomes("2027-01-04;{marks}")[0] }
+
+test "a day with one reading is settled" {
+  expect outcome("9 + a; 12 > break; 1 <; 5 .") is :settled(day) and day.worked() == 420
+}
+
+test "a date with no marks is settled, and empty" {
+  expect outcome("# holiday") is :settled(day) and day.span() == 0
+}
+
+test "each doubt holds the day" {
+  expect outcome("9 + a; 11 .") == :held(:two_readings([540, 660], [1260, 1380]))
+  expect outcome("10p + a;; 1 .") == :held(:no_reading(4))
+  expect outcome("9 + a; 12 lunch; 5 .") == :held(:bad_lines)
+  expect outcome("9a + a") == :held(:bad_mark(BadMark { line: 2, mistake: :never_stops }))
+}
+
+// Only 9am, 10pm, 11pm leaves room for the correction, but a slip of the pen is likelier.
+test "a correction that is too long doesn't turn two hours into fourteen" {
+  expect outcome("9 + a; 10 ~ 90 b; 11 .") is :held(:two_readings(_, _))
+}
+
+test "every page of a repeated date is held, and no other" {
+  expect outcomes("2027-01-04; 9 + a; 5 .; 2027-01-05; 2027-01-04; 9 + b; 5 .")
+    is [:held(:repeated_date), :settled(_), :held(:repeated_date)]
+}
