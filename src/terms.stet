@@ -1,0 +1,79 @@
+// Each client's rounding terms, and the CSV file that lists them.
+import csv
+import ./clock { midnight }
+import ./diary { Length }
+
+pub type Rounding = up | down | nearest
+
+// Some part of a day, in minutes.
+pub type Minutes = Int where 0 <= it <= midnight
+
+pub data Terms { step: Length, rounding: Rounding, minimum: Minutes = 0 }
+
+fn Terms.rounded(self, worked: Minutes) -> Int {
+  claim result % @step == 0
+  claim match @rounding {
+    :up => 0 <= result - worked < @step
+    :down => 0 <= worked - result < @step
+    :nearest => -@step < 2 * (result - worked) <= @step  // A tie goes up.
+  }
+
+  head_start = match @rounding {
+    :up => @step - 1
+    :down => 0
+    :nearest => @step / 2
+  }
+
+  (worked + head_start) / @step * @step
+}
+
+// Returns the minutes to bill for a client's whole day.
+pub fn Terms.billable(self, worked: Minutes) -> Int {
+  claim if worked > 0 { result == max(@rounded(worked), @minimum) }
+
+  // Nobody pays for a day with no work, or, beyond their minimum, for a whole step that wasn't
+  // worked.
+  claim if worked == 0 { result == 0 }
+  claim result == @minimum or result < worked + @step
+
+  // The consultant never loses a whole step.
+  claim result > worked - @step
+
+  if worked == 0 { 0 } else { max(@rounded(worked), @minimum) }
+}
+
+pub fn Terms.description(self) -> Text {
+  direction = match @rounding {
+    :up => "up to"
+    :down => "down to"
+    :nearest => "to the nearest"
+  }
+
+  rule = "rounded {direction} {@step.with_noun("minute", "minutes")}"
+  if @minimum == 0 { rule } else { "{rule}, and at least {clock.length_text(@minimum)} a day" }
+}
+
+data Row { client: Text, step: Length, rounding: Rounding, minimum: Minutes? }
+Row is csv.Csv
+
+pub data BadTerms { message: Text }
+
+pub fn parse(text: Str) -> Map<Text, Terms> {
+  // The minimum's column is required even if it's empty, so that a misspelled one isn't ignored.
+  rows = csv.decode<Row>(text, ',', csv.RecordOptions { trim_cells: true }) catch e {
+    fail BadTerms { message: "{e}" }
+  }
+
+  var by_client = Map<Text, Terms>()
+  for row in rows {
+    name = row.client
+    if name.words().count() != 1 or name == diary.break_name {
+      fail BadTerms { message: "a client's name is one word other than break, and not \"{name}\"" }
+    }
+
+    if by_client.has(name) { fail BadTerms { message: "{name} is listed twice" } }
+    by_client[name] = Terms { step: row.step, rounding: row.rounding, minimum: row.minimum else 0 }
+  }
+
+  by_client
+}
