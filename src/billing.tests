@@ -1,0 +1,25 @@
+fn status_of(marks: Str) -> Status {
+  agreed = terms.parse("client,step,rounding,minimum\na,15,up,\nb,6,down,30\nidle,15,up,60")
+  bill(diary.parse("2027-01-04;{marks}".replace(";", "\n")).pages, clock.any_hour, agreed)[0].status
+}
+
+fn charged(marks: Str) -> Text {
+  :billed(_, charges) = status_of(marks) else return "unbilled"
+  charges.map((client, charge) => "{client} {charge.worked}/{charge.billed}").join(", ")
+}
+
+test "a client's stretches are added up before they are rounded" {
+  expect charged("9 + a; 9:01 > b; 9:02 <; 9:03 > b; 9:04 <; 9:05a .") == "a 3/15, b 2/30"
+}
+
+test "breaks aren't charged" { expect charged("9 + a; 12 > break; 1 <; 5 .") == "a 420/420" }
+
+test "a client whose time was all corrected away pays no minimum" {
+  expect charged("9 + idle; 9:20 ~ 20 a; 9:20a .") == "a 20/30"
+}
+
+test "a day with two readings is unbilled" { expect charged("9 + a; 11 .") == "unbilled" }
+
+test "a client with no terms holds the whole day" {
+  expect status_of("9 + a; 1 + typo; 5 .") == :no_terms(NoTerms { client: "typo", line: 3 })
+}
