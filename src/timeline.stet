@@ -5,10 +5,16 @@ import ./diary { Length, Party, Task }
 // The diary lines that gave an interval its start and its end.
 pub data Source { first: Int, last: Int }
 
+pub fn Source.text(self) -> Text {
+  if @first == @last { "line {@first}" } else { "lines {@first}-{@last}" }
+}
+
 // It has the minutes from its start up to, but not including, its end.
 pub data Interval { start: Minute, end: Minute, task: Task, source: Source } where start < end
 
 pub fn Interval.minutes(self) -> Int { @end - @start }
+
+pub fn Interval.times_text(self) -> Text { "{clock.time_text(@start)}-{clock.time_text(@end)}" }
 
 pub spec fn Interval.covers(self, minute: Int) -> Bool { @start <= minute < @end }
 

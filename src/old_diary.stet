@@ -1,0 +1,15 @@
+// The older Python reader and writer, in legacy/diary.py. old_diary.py answers the port.
+import glue
+import time
+import ./clock { Minute }
+
+// `who` is a client's name, or "break".
+pub data Stretch { start: Minute, end: Minute, who: Text, note: Text }
+
+// `line` is where the date is written. A day with an error has no stretches.
+pub data OldDay { line: Int, stretches: List<Stretch>, error: Text? }
+
+pub port OldDiary {
+  read_diary(text: Str) readonly -> List<OldDay> fails glue.LibraryError
+  write_day(date: time.Date, stretches: [Stretch]) readonly -> Text fails glue.LibraryError
+}

@@ -1,0 +1,49 @@
+// Explains why a day is held, beside its diary lines.
+import printf
+import unicode
+import ./clock { Minute, time_text }
+import ./days { Doubt }
+import ./diary { Page }
+
+pub fn reason(doubt: Doubt) -> Text {
+  match doubt {
+    :repeated_date => "this date is in the diary more than once"
+    :bad_lines => "not every line is shorthand"
+    :no_reading(line) => "line {line}: no allowed reading puts this time in order"
+    :two_readings(_, _) => "it has more than one reading, so add am or pm"
+    :bad_mark(bad) => "line {bad.line}: {bad.mistake.message}"
+  }
+}
+
+pub fn title(page: Page) -> Text { "{page.date} (line {page.heading.number})" }
+
+pub fn explain(page: Page, doubt: Doubt) -> Text {
+  var remarks = Map<Int, Text>()
+  for bad in page.bad_lines { remarks[bad.line] = bad.flaw.message }
+  if doubt is :two_readings(earliest, latest) {
+    for at, entry in page.entries { remarks[entry.line] = choice(earliest[at], latest[at]) }
+  }
+
+  quote(page, reason(doubt), remarks)
+}
+
+fn choice(earliest: Minute, latest: Minute) -> Text {
+  if earliest == latest {
+    time_text(earliest)
+  } else {
+    "{time_text(earliest)} or {time_text(latest)}"
+  }
+}
+
+// Lists a page's lines under the reason. `remarks` has a few words for some of the line numbers.
+pub fn quote(page: Page, why: Str, remarks: Map<Int, Text> = Map()) -> Text {
+  var rows = List<List<Text>>()
+  for line in page.body {
+    if line.text.is_blank() { continue }
+    words = line.text.words().list().join(" ")
+    remark = remarks.get(line.number).map(text => "  [{text}]") else ""
+    rows.push(["", "line {line.number}", words + remark])
+  }
+
+  "{title(page)}: {printf.replace_control_chars(why)}\n" + unicode.format_table(rows, [])
+}
