@@ -90,5 +90,7 @@ fn parse_24_hour(text: Str) -> Minute? {
 // A time of day, as in 09:05.
 pub fn time_text(minute: Minute) -> Text { length_text(minute).pad_start(5, '0') }
 
+pub fn range_text(start: Minute, end: Minute) -> Text { "{time_text(start)}-{time_text(end)}" }
+
 // A length of time, as in 1:05.
 pub fn length_text(minutes: Int) -> Text { "{minutes / 60}:{(minutes % 60).zero_pad(2)}" }

@@ -1,9 +1,12 @@
 // Reads the arguments and the files, runs a command on them, and prints its report.
 import cli
+import glue
 import io
 import system
 import ./billing
 import ./clock { Hours }
+import ./compare
+import ./days
 import ./diary { Diary }
 import ./terms { Terms }
 import ./timesheet
@@ -16,6 +19,7 @@ data Options {
 
 type Command =
   | bill(diary: cli.File, terms: cli.File)  // print a timesheet for each client
+  | compare(diary: cli.File)  // list the intervals that the old reader reads differently
 
 Options is cli.Cli { hours as "--hours FROM-TO", command as "COMMAND" }
 
@@ -25,13 +29,14 @@ type Report { text: Text, is_clear: Bool }
 type Failure { exit_code: u8, message: Text }
 
 fn bad_input(message: Str) -> Failure { Failure { exit_code: 2, message } }
+fn broken(message: Str) -> Failure { Failure { exit_code: 3, message } }
 
 fn read_text(file: cli.File) -> Text {
   io.read_text(file.path()) catch e { fail bad_input("{e}") }
 }
 
-fn read_diary(file: cli.File) -> Diary {
-  diary.parse(read_text(file)) catch diary.NoDate(e) {
+fn parse_diary(file: cli.File, text: Str) -> Diary {
+  diary.parse(text) catch e {
     fail bad_input("{file.text()}: line {e.line}: expected a date such as 2027-01-04")
   }
 }
@@ -42,12 +47,27 @@ fn read_terms(file: cli.File) -> Map<Text, Terms> {
   }
 }
 
-fn bill(diary: Diary, hours: Hours, terms: Map<Text, Terms>) -> Report {
-  bills = billing.bill(diary.pages, hours, terms)
+fn bill(diary_file: cli.File, terms_file: cli.File, hours: Hours) -> Report {
+  pages = parse_diary(diary_file, read_text(diary_file)).pages
+  agreed = read_terms(terms_file)
+  bills = billing.bill(pages, hours, agreed)
   Report {
-    text: timesheet.text(bills, terms),
+    text: timesheet.text(bills, agreed),
     is_clear: bills.all(day => day.status is :billed(_, _)),
   }
+}
+
+fn compare_readers(file: cli.File, hours: Hours) -> Report {
+  text = read_text(file)
+  pages = parse_diary(file, text).pages
+  comparison = compare.with_old_reader(text, days.read(pages, hours)) catch e {
+    fail match e {
+      glue.LibraryError(error) => broken("the old reader failed: {error.message}")
+      compare.DifferentDays(_) => broken("the old reader found different days")
+    }
+  }
+
+  Report { text: comparison.text, is_clear: comparison.all_agree }
 }
 
 fn run(options: Options) -> u8 {
@@ -55,11 +75,12 @@ fn run(options: Options) -> u8 {
     else fail bad_input("--hours takes a range on the 24-hour clock, such as 7-19")
 
   report = match options.command {
-    :bill(diary, terms) => bill(read_diary(diary), hours, read_terms(terms))
+    :bill(diary, terms) => bill(diary, terms, hours)
+    :compare(diary) => compare_readers(diary, hours)
   }
 
   io.with_stdout(print => print(report.text)) catch e {
-    fail Failure { exit_code: 3, message: "the output is incomplete: {e}" }
+    fail broken("the output is incomplete: {e}")
   }
 
   if report.is_clear { 0 } else { 1 }

@@ -61,3 +61,11 @@ test "input that can't be used stops the run" with scenarios {
       == refusal("--hours takes a range on the 24-hour clock, such as 7-19")
   })
 }
+
+test "compare exits with 0 only if the readers agree on every day" with scenarios {
+  with_tool(() => {
+    expect run_command("compare diary").exit_code == 1
+    expect run_command("compare diary --hours 7-19")
+      == CommandResult { stdout: "The readers agree on 2 of 2 days.\n" }
+  })
+}

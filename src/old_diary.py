@@ -1,15 +1,14 @@
-"""The Python side of old_diary.stet."""
-from __future__ import annotations
-
-from datetime import date
-
-# stet writes this package.
-from stet import Stretch, OldDay
+"""The Python side of old_diary.stet. It only converts records, and leaves the work to legacy/diary.py."""
+import diary
+from stet import OldDay, Stretch
 
 
-def read_diary(text: str) -> list[OldDay]:
-    raise NotImplementedError
+def read_diary(text):
+    return [
+        OldDay(day.line, [Stretch(it.start, it.end, it.who, it.note) for it in day.intervals], day.error)
+        for day in diary.read_diary(text)
+    ]
 
 
-def write_day(date: date, stretches: list[Stretch]) -> str:
-    raise NotImplementedError
+def write_day(date, stretches):
+    return diary.write_day(date, [diary.Interval(it.start, it.end, it.who, it.note) for it in stretches])

@@ -2,9 +2,15 @@
 import glue
 import time
 import ./clock { Minute }
+import ./timeline { Interval }
 
 // `who` is a client's name, or "break".
 pub data Stretch { start: Minute, end: Minute, who: Text, note: Text }
+
+pub fn Stretch.of(interval: Interval) -> Stretch {
+  task = interval.task
+  Stretch { start: interval.start, end: interval.end, who: task.party.name(), note: task.note }
+}
 
 // `line` is where the date is written. A day with an error has no stretches.
 pub data OldDay { line: Int, stretches: List<Stretch>, error: Text? }

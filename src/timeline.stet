@@ -14,8 +14,6 @@ pub data Interval { start: Minute, end: Minute, task: Task, source: Source } whe
 
 pub fn Interval.minutes(self) -> Int { @end - @start }
 
-pub fn Interval.times_text(self) -> Text { "{clock.time_text(@start)}-{clock.time_text(@end)}" }
-
 pub spec fn Interval.covers(self, minute: Int) -> Bool { @start <= minute < @end }
 
 pub type Timeline {
@@ -103,6 +101,21 @@ fn Timeline.cut_back(edit self, end: Minute, line: Int) {
       @extend(end, last.task, Source { ..last.source, last: line })
     }
   }
+}
+
+// Returns the intervals, with neighbors that have the same task made into one.
+pub fn Timeline.joined(self) -> List<Interval> {
+  var joined = List<Interval>()
+  for interval in @intervals {
+    if edit joined.last() is some(last) and last.task == interval.task {
+      last.end = interval.end
+      last.source.last = interval.source.last
+    } else {
+      joined.push(interval)
+    }
+  }
+
+  joined
 }
 
 pub fn Timeline.span(self) -> Int { @end - @start }

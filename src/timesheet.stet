@@ -16,7 +16,7 @@ fn Sheet.add_day(edit self, date: time.Date, intervals: [Interval], charge: Char
   for interval in intervals {
     @rows.push([
       "{date}",
-      interval.times_text(),
+      clock.range_text(interval.start, interval.end),
       length_text(interval.minutes()),
       interval.source.text(),
       interval.task.note,

@@ -19,3 +19,6 @@ expect_exit 1 bill "$example/diary.txt" "$example/terms.csv"
 diff "$example/timesheets.txt" out
 
 expect_exit 2 bill missing "$example/terms.csv"
+
+expect_exit 1 compare "$example/diary.txt"
+grep -qF 'old  09:00-11:00  bolt post-mortem' out
