@@ -157,9 +157,9 @@ def read_diary(text):
 
 
 def write_time(time):
-    if time == MIDNIGHT:
-        return "24:00"  # 12a could be either end of the day.
     hour, minute = divmod(time, 60)
+    if time in (0, MIDNIGHT):
+        return f"{hour}:00"  # 12a could be either end of the day.
     return f"{hour % 12 or 12}{f':{minute:02}' if minute else ''}{'a' if time < NOON else 'p'}"
 
 

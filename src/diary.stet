@@ -55,9 +55,7 @@ pub fn Party.name(self) -> Str {
   }
 }
 
-pub fn Line.is_comment(self) -> Bool { @text.trim().starts_with("#") }
-
-fn Line.is_ignored(self) -> Bool { @text.is_blank() or @is_comment() }
+pub fn Line.is_ignored(self) -> Bool { @text.is_blank() or @text.trim().starts_with("#") }
 
 fn Line.date(self) -> time.Date? {
   date = try time.Date.parse(@text.trim())

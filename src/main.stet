@@ -8,6 +8,8 @@ import ./clock { Hours }
 import ./compare
 import ./days
 import ./diary { Diary }
+import ./review
+import ./rewrite
 import ./terms { Terms }
 import ./timesheet
 
@@ -20,6 +22,7 @@ data Options {
 type Command =
   | bill(diary: cli.File, terms: cli.File)  // print a timesheet for each client
   | compare(diary: cli.File)  // list the intervals that the old reader reads differently
+  | rewrite(diary: cli.File)  // print the diary as the old writer writes it
 
 Options is cli.Cli { hours as "--hours FROM-TO", command as "COMMAND" }
 
@@ -70,6 +73,24 @@ fn compare_readers(file: cli.File, hours: Hours) -> Report {
   Report { text: comparison.text, is_clear: comparison.all_agree }
 }
 
+fn rewrite_diary(file: cli.File, hours: Hours) -> Report {
+  parsed = parse_diary(file, read_text(file))
+  original = days.read(parsed.pages, hours)
+  text = rewrite.through_old_writer(parsed.preamble, original, hours) catch e {
+    fail match e {
+      glue.LibraryError(error) => broken("the old writer failed: {error.message}")
+      rewrite.ChangedMeaning(_) => broken("the old writer changed what the diary means")
+    }
+  }
+
+  for day in original {
+    :held(doubt) = day.outcome else continue
+    io.print_error("timesheet: {review.title(day.page)} is left as it was: {review.reason(doubt)}")
+  }
+
+  Report { text, is_clear: original.all(day => day.outcome is :settled(_)) }
+}
+
 fn run(options: Options) -> u8 {
   hours = clock.parse_hours(options.hours)
     else fail bad_input("--hours takes a range on the 24-hour clock, such as 7-19")
@@ -77,6 +98,7 @@ fn run(options: Options) -> u8 {
   report = match options.command {
     :bill(diary, terms) => bill(diary, terms, hours)
     :compare(diary) => compare_readers(diary, hours)
+    :rewrite(diary) => rewrite_diary(diary, hours)
   }
 
   io.with_stdout(print => print(report.text)) catch e {

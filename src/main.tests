@@ -69,3 +69,11 @@ test "compare exits with 0 only if the readers agree on every day" with scenario
       == CommandResult { stdout: "The readers agree on 2 of 2 days.\n" }
   })
 }
+
+test "rewrite names the days that it left alone" with scenarios {
+  with_tool(() => {
+    result = run_command("rewrite diary")
+    expect result.exit_code == 1 and result.stdout.ends_with("\n9 + bolt post-mortem\n11 .\n")
+    expect result.stderr.starts_with("timesheet: 2027-01-05 (line 13) is left as it was")
+  })
+}

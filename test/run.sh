@@ -22,3 +22,10 @@ expect_exit 2 bill missing "$example/terms.csv"
 
 expect_exit 1 compare "$example/diary.txt"
 grep -qF 'old  09:00-11:00  bolt post-mortem' out
+
+# A rewritten diary needs no --hours, and rewriting it again changes nothing.
+expect_exit 0 rewrite "$example/diary.txt" --hours 7-19
+mv out rewritten
+expect_exit 0 compare rewritten
+expect_exit 0 rewrite rewritten
+diff rewritten out
