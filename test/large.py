@@ -1,0 +1,46 @@
+#!/usr/bin/env python3
+"""Runs each command of the built program, $PROGRAM, on diaries far larger than a consultant's."""
+import datetime
+import os
+import pathlib
+import subprocess
+
+DAY = """9 + c{0} plan
+10:15 > c{1} call
+10:25 > c{2}
+10:32 <
+10:50 <
+12 > break
+1 <
+2:30 ~ 20 c{2}
+5:05 .
+"""
+
+
+def run(*arguments):
+    return subprocess.run([os.environ["PROGRAM"], *arguments], check=True, stdout=subprocess.PIPE, text=True).stdout
+
+
+def check(days, worked):
+    """Each day is its marks. Every client is billed by the minute, so the totals are known."""
+    first = datetime.date(1970, 1, 1)
+    pathlib.Path("diary").write_text("".join(f"{first + datetime.timedelta(n)}\n{day}" for n, day in enumerate(days)))
+    pathlib.Path("rewritten").write_text(run("rewrite", "diary"))
+    for name in "diary", "rewritten":
+        assert run("compare", name).startswith(f"The readers agree on {len(days)} of")
+        lines = run("bill", name, "terms").splitlines()
+        totals = [line.split()[-1].split(":") for line in lines if line.startswith("Total")]
+        assert sum(int(hours) * 60 + int(minutes) for hours, minutes in totals) == worked
+
+
+pathlib.Path("terms").write_text("client,step,rounding,minimum\n" + "".join(f"c{n},1,up,\n" for n in range(1440)))
+
+# Fifty years with no day off.
+check([DAY.format(n % 500, n % 7, n % 11) for n in range(18_263)], 18_263 * 425)
+
+# A month with another client every minute.
+busy_day = "".join(f"{n // 60 % 12 or 12}:{n % 60:02}{'ap'[n // 720]} + c{n}\n" for n in range(1440))
+check([busy_day + "24:00 .\n"] * 31, 31 * 1440)
+
+# One day whose interruptions are 100,000 deep, and each corrected.
+check(["9a + c0\n" + "5p > c1\n5p ~ 479 c2\n" * 100_000 + "5p < c0\n6p .\n"], 540)
