@@ -16,3 +16,21 @@ SPEC.md is a brief, and no real diary came with it. These are the choices that t
 5. A correction moves just the minutes that it names.
 6. Every billed stretch of time names the diary lines that it came from.
 7. Rewriting a diary never changes whose minute is whose.
+
+## Other rules that a user would notice
+- A day ends at midnight. Work that runs past it stops at `24:00`, and starts again at `0:00` under the next date.
+- A bare `12` may be noon or either midnight, and `12a` may be either midnight.
+- `--hours` includes both its ends, and doesn't limit an exact time.
+- Only the order of the times and `--hours` rule a reading out. A correction that is too long for one reading doesn't pick another.
+- A day's only reading is billed however long it is. So a time that was written out of order may be read as the evening, unless `--hours` rules that out.
+- Where corrections overlap, the later one wins. One that reaches back before the day's first mark holds the day.
+- A correction after a stop counts back from its own time, and the day's span runs until then.
+- A stop doesn't need interrupted work to be resumed first.
+- A date with no marks is an empty day. A mistyped date is a bad line of the day above, so both are held.
+- Anything but comments before the first date stops the run.
+- A client's name is one word, and its case matters.
+- `nearest` rounds a tie up. The minimum needn't be a multiple of the step, and isn't due if all of a client's time was corrected away.
+- Timesheets are in order of client, and then of date.
+- `compare` joins neighboring intervals that have the same client and note. A held day never counts as agreeing, and shows what the old reader made of it.
+- `compare` and `rewrite` read no terms, so a client with no terms holds a day only in `bill`.
+- `rewrite` writes a settled day as plain starts with exact times, followed by its comments. A task that ended up with no minutes is dropped, with its note. A held day is copied as it is, and named on standard error.
