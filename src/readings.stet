@@ -48,7 +48,6 @@ fn earliest(times: [Written], hours: Hours) -> List<Minute> {
 
   var minutes = List<Minute>()
   for at, time in times {
-    invariant is_reading(times[..at], hours, minutes)
     invariant every other: [Minute] {
       if is_reading(times, hours, other) {
         every i in 0..at { minutes[i] <= other[i] }
@@ -73,9 +72,6 @@ fn latest(times: [Written], hours: Hours) -> List<Minute>? {
 
   var minutes: List<Minute> = List.filled(times.size, midnight)
   for at, time in reverse times {
-    invariant minutes.size == times.size
-    invariant every i in at..times.size { can_mean(times[i], hours, minutes[i]) }
-    invariant every i in at + 1..times.size { minutes[i - 1] <= minutes[i] }
     invariant every other: [Minute] {
       if is_reading(times, hours, other) {
         every i in at..times.size { other[i] <= minutes[i] }

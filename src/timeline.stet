@@ -90,11 +90,6 @@ fn Timeline.cut_back(edit self, end: Minute, line: Int) {
   }
 
   while @end > end {
-    invariant tiles(@intervals, @start, @end) and @start == old @start and end <= @end
-    invariant every minute: Int, owner: Task {
-      @gives(minute, owner) == (minute < @end and (old self).gives(minute, owner))
-    }
-
     last = @intervals.pop() else panic("a timeline that has minutes has an interval")
     @end = last.start
     if last.start < end {

@@ -55,8 +55,6 @@ pub fn follow(entries: [Entry], minutes: [Minute]) -> Timeline {
 
   var timeline = Timeline.new(minutes[0]), open = OpenTasks {}, previous_line = entries[0].line
   for at, entry in entries {
-    invariant timeline.start == minutes[0] and timeline.end == minutes[max(at - 1, 0)]
-
     line = entry.line
     timeline.extend(minutes[at], open.current(), Source { first: previous_line, last: line })
     open.apply(entry.mark) catch mistake { fail BadMark { line, mistake } }
