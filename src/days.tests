@@ -1,3 +1,7 @@
+import ./drawn
+import ./review
+import ./slow_reader { Run, Spell }
+
 fn outcomes(text: Str) -> List<Outcome> {
   read(diary.parse(text.replace(";", "\n")).pages, clock.any_hour).map(day => day.outcome)
 }
@@ -27,4 +31,27 @@ test "a correction that is too long doesn't turn two hours into fourteen" {
 test "every page of a repeated date is held, and no other" {
   expect outcomes("2027-01-04; 9 + a; 5 .; 2027-01-05; 2027-01-04; 9 + b; 5 .")
     is [:held(:repeated_date), :settled(_), :held(:repeated_date)]
+}
+
+fn runs(timeline: Timeline) -> List<Run> {
+  timeline.intervals.map(it => {
+    job = drawn.Job { who: it.task.party.name(), note: it.task.note }
+    spell = Spell { job, first_line: it.source.first, last_line: it.source.last }
+    Run { start: it.start, end: it.end, spell }
+  })
+}
+
+test "each day of a drawn diary is settled or held as the slow reader has it" (seed: Int) {
+  written = drawn.draw(seed)
+  (first, last) = written.hours else (0, 1440)
+  days = read(diary.parse(written.text).pages, Hours { first, last })
+  expect days.size == written.days.size
+  for at, day in days {
+    worked = slow_reader.read(written, written.days[at]) catch held {
+      expect day.outcome is :held(doubt) and review.reason(doubt) == held.reason
+      continue
+    }
+
+    expect day.outcome is :settled(timeline) and runs(timeline) == worked.runs((a, b) => a == b)
+  }
 }

@@ -1,0 +1,143 @@
+// A slow model of the rules in README.md and NOTES.md, for drawn diaries. It tries every reading,
+// keeps an owner for each minute, and calls none of the program's code.
+import ./drawn { Day, Deal, Drawn, Job, Mark }
+
+// A job, and the lines that began and ended this spell of it.
+pub data Spell { job: Job, first_line: Int, last_line: Int }
+pub data Run { start: Int, end: Int, spell: Spell }
+
+// `minutes` has an item for each minute of the day's span.
+pub data Worked { start: Int, minutes: List<Spell> }
+pub data Held { reason: Text, readings: List<List<Int>> = [] }
+
+pub fn Worked.minutes_of(self, who: Str) -> Int { @minutes.count(spell => spell.job.who == who) }
+
+// Groups the neighboring minutes that belong together.
+pub fn Worked.runs(self, belong: fn(Spell, Spell) -> Bool) -> List<Run> {
+  var runs = List<Run>(), from = 0
+  for to in 1..=@minutes.size {
+    if to < @minutes.size and belong(@minutes[from], @minutes[to]) { continue }
+    spell = Spell { ..@minutes[from], last_line: @minutes[to - 1].last_line }
+    runs.push(Run { start: @start + from, end: @start + to, spell })
+    from = to
+  }
+
+  runs
+}
+
+fn held_at(mark: Mark, reason: Str) -> Held { Held { reason: "line {mark.line}: {reason}" } }
+
+fn all_readings(marks: [Mark], hours: (Int, Int)) -> List<List<Int>> {
+  var readings: List<List<Int>> = [[]]
+  for mark in marks {
+    allowed = mark.time.could_be.filter(it => not mark.time.is_bare or hours.0 <= it <= hours.1)
+    readings = readings.flat_map(so_far => {
+      allowed.filter(next => so_far.all(earlier => earlier <= next)).map(next => so_far + [next])
+    })
+
+    if readings.is_empty() {
+      fail held_at(mark, "no allowed reading puts this time in order")
+    }
+  }
+
+  readings
+}
+
+fn senseless(mark: Mark) -> Held {
+  match mark.action {
+    :interrupt(_) => held_at(mark, "there is nothing to interrupt")
+    :stop => held_at(mark, "there is nothing to stop")
+    else => held_at(mark, "there is no such interrupted work to resume")
+  }
+}
+
+pub fn follow(marks: [Mark], times: [Int]) -> Worked {
+  var minutes = List<Spell>(), open = List<Job>()
+  for at, mark in marks {
+    if at > 0 {
+      job = open.first() else Job { who: "break" }
+      spell = Spell { job, first_line: marks[at - 1].line, last_line: mark.line }
+      minutes.grow_by(times[at] - times[at - 1], spell)
+    }
+
+    open = mark.action.leaves_open(open) else fail senseless(mark)
+    :correct(length, job) = mark.action else continue
+    from = minutes.size - length
+    if from < 0 {
+      fail held_at(mark, "this correction reaches back before the day's first mark")
+    }
+
+    cut_short = copy minutes[from]
+    for minute in 0..minutes.size {
+      if minute >= from {
+        minutes[minute] = Spell { job, first_line: mark.line, last_line: mark.line }
+      } else if minutes[minute] == cut_short {
+        minutes[minute].last_line = mark.line
+      }
+    }
+  }
+
+  if open.size > 0 {
+    fail held_at(marks[marks.size - 1], "the day has no stop mark after this")
+  }
+
+  Worked { start: times.first() else 0, minutes }
+}
+
+pub fn read(diary: Drawn, day: Day) -> Worked {
+  if diary.days.count(other => other.date() == day.date()) > 1 {
+    fail Held { reason: "this date is in the diary more than once" }
+  }
+
+  if day.body.any(line => line.complaint is not none) {
+    fail Held { reason: "not every line is shorthand" }
+  }
+
+  readings = all_readings(day.marks, diary.hours else (0, 1440))
+  if readings.size > 1 {
+    fail Held { reason: "it has more than one reading, so add am or pm", readings }
+  }
+
+  follow(day.marks, readings[0])
+}
+
+pub fn billed(deal: Deal, worked: Int) -> Int {
+  var below = 0, above = 0
+  while below + deal.step <= worked { below += deal.step }
+  while above < worked { above += deal.step }
+  goes_down =
+    deal.rounding == "down" or (deal.rounding == "nearest" and worked - below < above - worked)
+
+  max(if goes_down { below } else { above }, deal.minimum)
+}
+
+// Without this, a change to the drawing could leave the other tests with little to check.
+test "the drawn days have every reason to be held, and many are settled" {
+  var reasons = List<Text>(), settled = 0
+  for seed in 0..200 {
+    diary = drawn.draw(seed)
+    for day in diary.days {
+      _ = read(diary, day) catch held {
+        reasons.push(held.reason)
+        continue
+      }
+
+      settled += 1
+    }
+  }
+
+  expect settled * 3 > settled + reasons.size
+  for words in [
+    "more than once",
+    "shorthand",
+    "no allowed reading",
+    "more than one reading",
+    "to interrupt",
+    "to resume",
+    "to stop",
+    "reaches back",
+    "no stop mark",
+  ] {
+    expect reasons.any(reason => reason.contains(words))
+  }
+}
