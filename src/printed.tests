@@ -1,0 +1,131 @@
+// Runs each command on drawn diaries, and compares all that it prints, and its exit code, with what
+// the slow reader leads us to expect. The widths of columns are left to the example in main.tests.
+import server/scenarios { CommandResult, run_command, write_file }
+import ./drawn { Day, Deal, Drawn, hours_and_minutes, on_24_hour_clock }
+import ./main
+import ./slow_reader { Held, Run, Worked }
+
+fn with_files(diary: Drawn, scene: fn()) {
+  scenarios.run(main.main, autostart: false, () => {
+    write_file("diary", diary.text)
+    write_file("terms", diary.terms_file())
+    scene()
+  })
+}
+
+fn unpadded(text: Str) -> List<Text> { text.lines().map(line => line.words().list().join(" ")) }
+
+fn title(day: Day) -> Text { "{day.date()} (line {day.heading.number})" }
+fn times(run: Run) -> Text { "{on_24_hour_clock(run.start)}-{on_24_hour_clock(run.end)}" }
+
+fn source(run: Run) -> Text {
+  (first, last) = (run.spell.first_line, run.spell.last_line)
+  if first == last { "line {first}" } else { "lines {first}-{last}" }
+}
+
+fn billable_day(diary: Drawn, day: Day) -> Worked {
+  worked = slow_reader.read(diary, day)
+  for spell in worked.minutes {
+    who = spell.job.who
+    if who != "break" and not diary.deals.any(deal => deal.client == who) {
+      fail Held { reason: "line {spell.first_line}: {who} has no terms" }
+    }
+  }
+
+  worked
+}
+
+fn expected_heading(deal: Deal) -> Text {
+  direction: Text = if deal.rounding == "nearest" { "to the nearest" } else { "{deal.rounding} to" }
+  var text = "Timesheet for {deal.client}, rounded {direction} {deal.step.with_commas()} minute"
+  if deal.step > 1 { text.add("s") }
+  if deal.minimum > 0 {
+    text.add(", and at least {hours_and_minutes(deal.minimum)} a day")
+  }
+
+  text
+}
+
+fn expected_total(label: Str, worked: Int, billed: Int) -> Text {
+  "{label} worked {hours_and_minutes(worked)} billed {hours_and_minutes(billed)}\n"
+}
+
+fn expected_sheet(deal: Deal, days: [(Text, Worked)]) -> Text? {
+  var rows = "", total_worked = 0, total_billed = 0
+  for (date, day) in days {
+    worked = day.minutes_of(deal.client)
+    if worked == 0 { continue }
+    for run in day.runs((a, b) => a == b) {
+      if run.spell.job.who != deal.client { continue }
+      length = hours_and_minutes(run.end - run.start)
+      rows.add("{date} {times(run)} {length} {source(run)} {run.spell.job.note}\n")
+    }
+
+    billed = slow_reader.billed(deal, worked)
+    rows.add(expected_total(date, worked, billed))
+    total_worked += worked
+    total_billed += billed
+  }
+
+  if rows.is_empty() { return none }
+  "{expected_heading(deal)}\n{rows}{expected_total("Total", total_worked, total_billed)}"
+}
+
+fn expected_balances(days: [(Text, Worked)]) -> Text {
+  var text = "Billed days worked breaks span\n"
+  for (date, day) in days {
+    (span, breaks) = (day.minutes.size, day.minutes_of("break"))
+    text.add("{date} {[span - breaks, breaks, span].map(it => hours_and_minutes(it)).join(" ")}\n")
+  }
+
+  text
+}
+
+fn expected_review(day: Day, held: Held) -> Text {
+  var text = "{title(day)}: {held.reason}\n"
+  for line in day.body {
+    if line.words.is_empty() { continue }
+    text.add("line {line.number} {line.words}")
+    if line.complaint is some(complaint) { text.add(" [{complaint}]") }
+    if held.readings.size > 0 and day.marks.find_where(it => it.line == line.number) is some(at) {
+      choices = held.readings.map(reading => on_24_hour_clock(reading[at])).sorted()
+      (earliest, latest) = (choices[0], choices[choices.size - 1])
+      text.add(if earliest == latest { " [{earliest}]" } else { " [{earliest} or {latest}]" })
+    }
+
+    text.add("\n")
+  }
+
+  text
+}
+
+fn expected_bill(diary: Drawn) -> CommandResult {
+  var billed = List<(Text, Worked)>(), reviews = ""
+  for day in diary.days.sorted_by(day => day.date()) {
+    worked = billable_day(diary, day) catch held {
+      reviews.add(expected_review(day, held))
+      continue
+    }
+
+    billed.push((day.date(), worked))
+  }
+
+  deals = diary.deals.sorted_by(deal => deal.client)
+  var sections = deals.filter_map(deal => expected_sheet(deal, billed))
+  if billed.size > 0 { sections.push(expected_balances(billed)) }
+  if reviews.size > 0 { sections.push("For review, and not billed\n{reviews}") }
+  CommandResult { exit_code: if reviews.is_empty() { 0 } else { 1 }, stdout: sections.join("\n") }
+}
+
+fn expect_tables(actual: CommandResult, expected: CommandResult) {
+  expect unpadded(actual.stdout) == unpadded(expected.stdout)
+  expect (actual.exit_code, actual.stderr) == (expected.exit_code, expected.stderr)
+}
+
+test "bill prints each client's rows and totals, the balances and the held days" (seed: Int)
+    with scenarios {
+  diary = drawn.draw(seed)
+  with_files(diary, () => {
+    expect_tables(run_command("bill diary terms {diary.hours_option()}"), expected_bill(diary))
+  })
+}
