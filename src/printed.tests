@@ -3,6 +3,7 @@
 import server/scenarios { CommandResult, run_command, write_file }
 import ./drawn { Day, Deal, Drawn, hours_and_minutes, on_24_hour_clock }
 import ./main
+import ./old_diary { OldDiary }
 import ./slow_reader { Held, Run, Worked }
 
 fn with_files(diary: Drawn, scene: fn()) {
@@ -127,5 +128,93 @@ test "bill prints each client's rows and totals, the balances and the held days"
   diary = drawn.draw(seed)
   with_files(diary, () => {
     expect_tables(run_command("bill diary terms {diary.hours_option()}"), expected_bill(diary))
+  })
+}
+
+fn joined(day: Worked) -> List<Run> { day.runs((a, b) => a.job == b.job) }
+fn job_text(run: Run) -> Text { "{run.spell.job.who} {run.spell.job.note}".trim() }
+fn stretch_text(run: Run) -> Text { "{times(run)} {job_text(run)}" }
+
+fn without(runs: [Run], others: [Run]) -> List<Run> {
+  runs.filter(run => others.all(other => stretch_text(other) != stretch_text(run)))
+}
+
+// The model says when the old reader gives up. Only the wording of `old_error` comes from Python.
+fn expected_difference(diary: Drawn, day: Day, old_error: Str) -> Text? {
+  var doubt: Text? = none
+  ours = joined(slow_reader.read(diary, day)) catch held {
+    doubt = "held for review: {held.reason}"
+    List<Run>()
+  }
+
+  guessed = slow_reader.guess(day)
+  theirs = guessed.map(worked => joined(worked)) else []
+  var rows = ""
+  for run in without(ours, theirs) { rows.add("new {stretch_text(run)} {source(run)}\n") }
+  for run in without(theirs, ours) { rows.add("old {stretch_text(run)}\n") }
+  if guessed is none { rows.add("old can't read it: {old_error}\n") }
+  if doubt is none and rows.is_empty() { return none }
+  "{title(day)}: {doubt else "the readers differ"}\n{rows}"
+}
+
+fn expected_comparison(diary: Drawn) -> CommandResult {
+  old_days = OldDiary.read_diary(diary.text)
+  var stdout = "", agreed = 0
+  for at, day in diary.days {
+    difference = expected_difference(diary, day, old_days[at].error else "")
+    if difference is some(text) { stdout.add(text) } else { agreed += 1 }
+  }
+
+  stdout.add("The readers agree on {agreed} of {diary.days.size.with_noun("day", "days")}.\n")
+  CommandResult { exit_code: if agreed == diary.days.size { 0 } else { 1 }, stdout }
+}
+
+test "compare lists just the intervals that one reader lacks" (seed: Int) with scenarios {
+  diary = drawn.draw(seed)
+  expected = expected_comparison(diary)
+  with_files(
+    diary,
+    () => expect_tables(run_command("compare diary {diary.hours_option()}"), expected),
+  )
+}
+
+fn exact_time(minute: Int) -> Text {
+  if minute % 1440 == 0 { return hours_and_minutes(minute) }
+  "{drawn.on_12_hour_clock(minute).trim_suffix(":00")}{if minute < 720 { "a" } else { "p" }}"
+}
+
+fn as_written(lines: [drawn.Line]) -> Text { lines.map(line => "{line.text}\n").join("") }
+
+fn expected_page(day: Day, worked: Worked) -> Text {
+  var text = "{day.date()}\n"
+  runs = joined(worked)
+  for run in runs { text.add("{exact_time(run.start)} + {job_text(run)}\n") }
+  if runs.last() is some(run) { text.add("{exact_time(run.end)} .\n") }
+  text + as_written(day.body.filter(line => day.marks.all(mark => mark.line != line.number)))
+}
+
+fn expected_rewrite(diary: Drawn) -> CommandResult {
+  var result = CommandResult { stdout: as_written(diary.preamble) }
+  for day in diary.days {
+    page = expected_page(day, slow_reader.read(diary, day)) catch held {
+      result.exit_code = 1
+      result.stderr.add("timesheet: {title(day)} is left as it was: {held.reason}\n")
+      as_written([day.heading] + day.body)
+    }
+
+    result.stdout.add(page)
+  }
+
+  result
+}
+
+test "rewrite keeps each minute's owner, and doing it again changes nothing" (seed: Int)
+    with scenarios {
+  diary = drawn.draw(seed)
+  with_files(diary, () => {
+    result = run_command("rewrite diary {diary.hours_option()}")
+    expect result == expected_rewrite(diary)
+    write_file("rewritten", result.stdout)
+    expect run_command("rewrite rewritten {diary.hours_option()}").stdout == result.stdout
   })
 }

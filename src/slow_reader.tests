@@ -101,6 +101,22 @@ pub fn read(diary: Drawn, day: Day) -> Worked {
   follow(day.marks, readings[0])
 }
 
+// Reads a day as the old reader does. It starts from 7am if it can, and takes each later time as
+// early as it can.
+pub fn guess(day: Day) -> Worked? {
+  if day.body.any(line => line.complaint is not none) { return none }
+  var times = List<Int>()
+  for mark in day.marks {
+    could_be = mark.time.could_be
+    times.push(match times.last() {
+      some(previous) => try could_be.first_where(time => time >= previous)
+      none => could_be.first_where(time => 420 <= time < 1440) else could_be[0]
+    })
+  }
+
+  follow(day.marks, times) catch _ { return none }
+}
+
 pub fn billed(deal: Deal, worked: Int) -> Int {
   var below = 0, above = 0
   while below + deal.step <= worked { below += deal.step }
