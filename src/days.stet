@@ -2,6 +2,7 @@
 import time
 import ./clock { Hours, Minute, Written }
 import ./diary { Page }
+import ./marks
 import ./readings { is_only_reading }
 import ./timeline { Timeline }
 import ./untangle { BadMark }
@@ -18,16 +19,13 @@ pub data Day { page: Page, outcome: Outcome }
 
 fn written_times(page: Page) -> List<Written> { page.entries.map(entry => entry.time) }
 
-// Every line was understood, the times have just one reading, and the timeline runs from that
-// reading's first time to its last.
+// Every line was understood, the times have just one reading, the marks make sense, and the
+// timeline is what they say.
 pub spec fn is_certain(page: Page, hours: Hours, timeline: Timeline) -> Bool {
   page.bad_lines.is_empty() and any minutes: [Minute] {
     is_only_reading(page.entries.map(entry => entry.time), hours, minutes)
-      and if minutes.size == 0 {
-        timeline.start == timeline.end
-      } else {
-        timeline.start == minutes[0] and timeline.end == minutes[minutes.size - 1]
-      }
+      and marks.is_sound(page.entries, minutes)
+      and marks.lead_to(page.entries, minutes, timeline)
   }
 }
 

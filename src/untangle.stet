@@ -1,6 +1,7 @@
 // Follows a day's marks, once their times are settled, to find whose each minute was.
 import ./clock { Minute }
 import ./diary { Entry, Mark, Task }
+import ./marks { makes_sense, open_after, owner }
 import ./timeline { Source, Timeline }
 
 pub data BadMark { line: Int, mistake: Mistake }
@@ -20,6 +21,9 @@ type OpenTasks { tasks: List<Task> = [] }
 fn OpenTasks.current(self) -> Task { @tasks.last() else Task { party: :nobody } }
 
 fn OpenTasks.apply(edit self, mark: Mark) {
+  claim succeeds == marks.can_follow(old @tasks, mark)
+  claim if succeeds { @tasks == marks.leaves_open(old @tasks, mark) }
+
   match mark {
     :start(task) => {
       _ = @tasks.pop()
@@ -49,12 +53,18 @@ fn OpenTasks.resume(edit self, is_wanted: fn(Task) -> Bool) {
 // `minutes` has the settled time of each entry.
 pub fn follow(entries: [Entry], minutes: [Minute]) -> Timeline {
   require entries.size == minutes.size and not entries.is_empty()
-  claim if succeeds {
-    result.start == minutes[0] and result.end == minutes[minutes.size - 1]
-  }
+  claim succeeds == marks.is_sound(entries, minutes)
+  claim if succeeds { marks.lead_to(entries, minutes, result) }
 
   var timeline = Timeline.new(minutes[0]), open = OpenTasks {}, previous_line = entries[0].line
   for at, entry in entries {
+    invariant open.tasks == open_after(entries, at)
+    invariant timeline.start == minutes[0] and timeline.end == minutes[max(at - 1, 0)]
+    invariant every i in 0..at { makes_sense(entries, minutes, i) }
+    invariant every minute: Int, task: Task {
+      timeline.gives(minute, task) == (owner(entries, minutes, at, minute) == task)
+    }
+
     line = entry.line
     timeline.extend(minutes[at], open.current(), Source { first: previous_line, last: line })
     open.apply(entry.mark) catch mistake { fail BadMark { line, mistake } }

@@ -1,0 +1,170 @@
+// What a day's marks mean, minute by minute. Only claims use this, and untangle.stet is proved to
+// agree with it, so the two must share no code.
+//
+// `minutes` has the settled time of each entry, and `count` is how many entries have been read.
+import ./clock { Minute }
+import ./diary { Entry, Mark, Task }
+import ./timeline { Timeline }
+
+// The last open task is the one in hand, and the others have been interrupted.
+pub spec fn in_hand(open: [Task]) -> Task {
+  if open.size == 0 { Task { party: :nobody } } else { open[open.size - 1] }
+}
+
+spec fn interrupted(open: [Task]) -> [Task] { open[..max(open.size - 1, 0)] }
+
+pub spec fn can_follow(open: [Task], mark: Mark) -> Bool {
+  match mark {
+    :start(_) | :correct(_, _) => true
+    :interrupt(_) | :stop => open.size > 0
+    :resume => interrupted(open).size > 0
+    :resume_named(party) => any task in interrupted(open) { task.party == party }
+  }
+}
+
+pub spec fn leaves_open(open: [Task], mark: Mark) -> [Task] {
+  match mark {
+    :start(task) => interrupted(open) + [task]
+    :interrupt(task) => open + [task]
+    :resume => interrupted(open)
+    :resume_named(party) => {
+      latest = interrupted(open).find_last_where(task => task.party == party) else return []
+      open[..latest + 1]
+    }
+    :correct(_, _) => open
+    :stop => []
+  }
+}
+
+pub spec fn open_after(entries: [Entry], count: Int) -> [Task] {
+  if not (0 < count <= entries.size) { return [] }
+  leaves_open(open_after(entries, count - 1), entries[count - 1].mark)
+}
+
+pub spec fn makes_sense(entries: [Entry], minutes: [Minute], at: Int) -> Bool {
+  0 <= at < entries.size
+    and at < minutes.size
+    and can_follow(open_after(entries, at), entries[at].mark)
+    and if entries[at].mark is :correct(length, _) { minutes[at] - length >= minutes[0] }
+}
+
+// Every mark makes sense, and no task is left open.
+pub spec fn is_sound(entries: [Entry], minutes: [Minute]) -> Bool {
+  open_after(entries, entries.size).size == 0
+    and every at in 0..entries.size { makes_sense(entries, minutes, at) }
+}
+
+// A minute belongs to the last correction that names it, or else to the task that was in hand.
+pub spec fn owner(entries: [Entry], minutes: [Minute], count: Int, minute: Int) -> Task? {
+  last = count - 1
+  if not (0 < last < min(entries.size, minutes.size)) or minute >= minutes[last] { return none }
+  if entries[last].mark is :correct(length, task) and minute >= minutes[last] - length {
+    return task
+  }
+
+  if minute >= minutes[last - 1] { return in_hand(open_after(entries, last)) }
+  owner(entries, minutes, last, minute)
+}
+
+// The timeline runs from the first mark to the last, and each minute has its rightful owner.
+pub spec fn lead_to(entries: [Entry], minutes: [Minute], timeline: Timeline) -> Bool {
+  (if minutes.size == 0 {
+    timeline.start == timeline.end
+  } else {
+    timeline.start == minutes[0] and timeline.end == minutes[minutes.size - 1]
+  })
+    and every minute: Int, task: Task {
+      timeline.gives(minute, task) == (owner(entries, minutes, entries.size, minute) == task)
+    }
+}
+
+// The rest checks those definitions from a client's side.
+
+spec fn names_task(mark: Mark, task: Task) -> Bool {
+  mark is :start(named) | :interrupt(named) | :correct(_, named) and named == task
+}
+
+spec fn is_corrected_by(entry: Entry, time: Int, minute: Int) -> Bool {
+  entry.mark is :correct(length, _) and time - length <= minute < time
+}
+
+spec fn is_in_order(minutes: [Minute]) -> Bool {
+  every j in 0..minutes.size {
+    every i in 0..j { minutes[i] <= minutes[j] }
+  }
+}
+
+proof fn open_tasks_were_named(entries: [Entry], count: Int) {
+  require count <= entries.size
+  claim every task in open_after(entries, count) {
+    any at in 0..count { names_task(entries[at].mark, task) }
+  }
+
+  if count > 0 { open_tasks_were_named(entries, count - 1) }
+}
+
+pub proof fn no_client_gets_time_unless_named(
+  entries: [Entry],
+  minutes: [Minute],
+  count: Int,
+  minute: Int,
+) {
+  require count <= entries.size
+  claim if owner(entries, minutes, count, minute) is some(task) and task.party is :client(_) {
+    any at in 0..count { names_task(entries[at].mark, task) }
+  }
+
+  if count > 0 {
+    open_tasks_were_named(entries, count - 1)
+    no_client_gets_time_unless_named(entries, minutes, count - 1, minute)
+  }
+}
+
+// Until the next mark, time is for the task that was just begun, or after a stop, for nobody. Only
+// a later correction that names the minute can change that.
+pub proof fn an_uncorrected_minute_stays(
+  entries: [Entry],
+  minutes: [Minute],
+  count: Int,
+  at: Int,
+  minute: Int,
+) {
+  require 0 <= at < count - 1 and count <= entries.size and entries.size == minutes.size
+  require is_in_order(minutes) and minutes[at] <= minute < minutes[at + 1]
+  require every later in at + 1..count {
+    not is_corrected_by(entries[later], minutes[later], minute)
+  }
+
+  claim owner(entries, minutes, count, minute) is some(task) and match entries[at].mark {
+    :start(begun) | :interrupt(begun) => task == begun
+    :stop => task.party == :nobody
+    :resume_named(party) => task.party == party or not makes_sense(entries, minutes, at)
+    :resume => task == in_hand(interrupted(open_after(entries, at)))
+    :correct(_, _) => task == in_hand(open_after(entries, at))
+  }
+
+  if at < count - 2 {
+    an_uncorrected_minute_stays(entries, minutes, count - 1, at, minute)
+  }
+}
+
+pub proof fn the_last_correction_wins(
+  entries: [Entry],
+  minutes: [Minute],
+  count: Int,
+  at: Int,
+  minute: Int,
+) {
+  require 0 <= at < count <= entries.size and entries.size == minutes.size
+  require is_in_order(minutes) and makes_sense(entries, minutes, at)
+  require is_corrected_by(entries[at], minutes[at], minute)
+  require every later in at + 1..count {
+    not is_corrected_by(entries[later], minutes[later], minute)
+  }
+
+  claim entries[at].mark is :correct(_, task) and owner(entries, minutes, count, minute) == task
+
+  if at < count - 1 {
+    the_last_correction_wins(entries, minutes, count - 1, at, minute)
+  }
+}
