@@ -4,7 +4,7 @@
 // `minutes` has the settled time of each entry, and `count` is how many entries have been read.
 import ./clock { Minute }
 import ./diary { Entry, Mark, Task }
-import ./timeline { Timeline }
+import ./timeline { Interval, Timeline }
 
 // The last open task is the one in hand, and the others have been interrupted.
 pub spec fn in_hand(open: [Task]) -> Task {
@@ -66,15 +66,39 @@ pub spec fn owner(entries: [Entry], minutes: [Minute], count: Int, minute: Int) 
   owner(entries, minutes, last, minute)
 }
 
-// The timeline runs from the first mark to the last, and each minute has its rightful owner.
+// Its first line put its task in hand at its start, or is a correction for it from then on.
+pub spec fn cites_its_start(entries: [Entry], minutes: [Minute], interval: Interval) -> Bool {
+  any at in 0..min(entries.size, minutes.size) {
+    entries[at].line == interval.source.first
+      and ((interval.start == minutes[at] and interval.task == in_hand(open_after(entries, at + 1)))
+        or (entries[at].mark is :correct(length, task)
+          and interval.start == minutes[at] - length
+          and interval.task == task))
+  }
+}
+
+// Its last line has the time of its end, or is a correction that reaches back to then.
+pub spec fn cites_its_end(entries: [Entry], minutes: [Minute], interval: Interval) -> Bool {
+  any at in 0..min(entries.size, minutes.size) {
+    entries[at].line == interval.source.last
+      and (interval.end == minutes[at]
+        or (entries[at].mark is :correct(length, _) and interval.end == minutes[at] - length))
+  }
+}
+
+// The timeline runs from the first mark to the last, each minute has its rightful owner, and each
+// interval names the lines that it came from.
 pub spec fn lead_to(entries: [Entry], minutes: [Minute], timeline: Timeline) -> Bool {
   (if minutes.size == 0 {
     timeline.start == timeline.end
   } else {
     timeline.start == minutes[0] and timeline.end == minutes[minutes.size - 1]
   })
-    and every minute: Int, task: Task {
+    and (every minute: Int, task: Task {
       timeline.gives(minute, task) == (owner(entries, minutes, entries.size, minute) == task)
+    })
+    and every interval in timeline.intervals {
+      cites_its_start(entries, minutes, interval) and cites_its_end(entries, minutes, interval)
     }
 }
 

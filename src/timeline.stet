@@ -16,6 +16,16 @@ pub fn Interval.minutes(self) -> Int { @end - @start }
 
 pub spec fn Interval.covers(self, minute: Int) -> Bool { @start <= minute < @end }
 
+// It's the original, or else what is left of that once the line has cut it short at `end`.
+pub spec fn Interval.remains_of(self, original: Interval, end: Int, line: Int) -> Bool {
+  self == original
+    or (@start == original.start
+      and @task == original.task
+      and @source.first == original.source.first
+      and @end == end
+      and @source.last == line)
+}
+
 pub type Timeline {
   pub readonly start: Minute,
   pub readonly end: Minute,
@@ -77,6 +87,15 @@ pub fn Timeline.correct(edit self, minutes: Length, task: Task, line: Int) {
       }
   }
 
+  claim every interval in @intervals {
+    interval == Interval {
+      start: @end - minutes,
+      end: @end,
+      task,
+      source: Source { first: line, last: line },
+    } or any original in old @intervals { interval.remains_of(original, @end - minutes, line) }
+  }
+
   end = @end
   @cut_back(end - minutes, line)
   @extend(end, task, Source { first: line, last: line })
@@ -87,6 +106,10 @@ fn Timeline.cut_back(edit self, end: Minute, line: Int) {
   claim @start == old @start and @end == end
   claim every minute: Int, owner: Task {
     @gives(minute, owner) == (minute < end and (old self).gives(minute, owner))
+  }
+
+  claim every interval in @intervals {
+    any original in old @intervals { interval.remains_of(original, end, line) }
   }
 
   while @end > end {

@@ -1,7 +1,7 @@
 // Follows a day's marks, once their times are settled, to find whose each minute was.
 import ./clock { Minute }
 import ./diary { Entry, Mark, Task }
-import ./marks { makes_sense, open_after, owner }
+import ./marks { cites_its_end, cites_its_start, makes_sense, open_after, owner }
 import ./timeline { Source, Timeline }
 
 pub data BadMark { line: Int, mistake: Mistake }
@@ -64,6 +64,10 @@ pub fn follow(entries: [Entry], minutes: [Minute]) -> Timeline {
     invariant every minute: Int, task: Task {
       timeline.gives(minute, task) == (owner(entries, minutes, at, minute) == task)
     }
+
+    invariant previous_line == entries[max(at - 1, 0)].line
+    invariant every interval in timeline.intervals { cites_its_start(entries, minutes, interval) }
+    invariant every interval in timeline.intervals { cites_its_end(entries, minutes, interval) }
 
     line = entry.line
     timeline.extend(minutes[at], open.current(), Source { first: previous_line, last: line })
