@@ -1,7 +1,9 @@
 // Turns each settled day into one charge for each client.
-import ./clock { Hours }
-import ./days { Day, Doubt, is_certain }
+import ./clock { Hours, Minute }
+import ./days { Day, Doubt, is_certain, is_doubtful, is_repeated, times_of }
 import ./diary { Page }
+import ./marks
+import ./readings { is_only_reading, is_reading }
 import ./terms { Terms }
 import ./timeline { Timeline }
 
@@ -26,11 +28,16 @@ spec fn is_fair(timeline: Timeline, terms: Map<Text, Terms>, charges: Map<Text, 
     }
 }
 
-fn charges_for(timeline: Timeline, terms: Map<Text, Terms>) -> Map<Text, Charge> {
-  claim if succeeds { is_fair(timeline, terms, result) }
-  claim succeeds == every interval in timeline.intervals {
+spec fn has_all_terms(timeline: Timeline, terms: Map<Text, Terms>) -> Bool {
+  every interval in timeline.intervals {
     if interval.task.party is :client(client) { terms.has(client) }
   }
+}
+
+fn charges_for(timeline: Timeline, terms: Map<Text, Terms>) -> Map<Text, Charge> {
+  claim if succeeds { is_fair(timeline, terms, result) }
+  claim succeeds == has_all_terms(timeline, terms)
+  claim if fails NoTerms(missing) { not terms.has(missing.client) }
 
   var charges = Map<Text, Charge>()
   for interval in timeline.intervals {
@@ -49,11 +56,57 @@ fn status(day: Day, terms: Map<Text, Terms>) -> Status {
     day.outcome == :settled(timeline) and is_fair(timeline, terms, charges)
   }
 
+  claim match day.outcome {
+    :held(doubt) => result == :held(doubt)
+    :settled(timeline) => if has_all_terms(timeline, terms) {
+      result is :billed(_, _)
+    } else {
+      result is :no_terms(missing) and not terms.has(missing.client)
+    }
+  }
+
   match day.outcome {
     :held(doubt) => :held(doubt)
     :settled(timeline) =>
       :billed(timeline, charges_for(timeline, terms) catch e { return :no_terms(e) })
   }
+}
+
+spec fn has_two_readings(page: Page, hours: Hours) -> Bool {
+  any one: [Minute], other: [Minute] {
+    one != other
+      and is_reading(times_of(page), hours, one)
+      and is_reading(times_of(page), hours, other)
+  }
+}
+
+// It has one reading, its marks make sense, and each client who is left with a minute has terms.
+spec fn is_billable(page: Page, hours: Hours, terms: Map<Text, Terms>) -> Bool {
+  any minutes: [Minute] {
+    is_only_reading(times_of(page), hours, minutes)
+      and marks.is_sound(page.entries, minutes)
+      and every minute: Int {
+        if marks.owner(page.entries, minutes, page.entries.size, minute) is some(task)
+            and task.party is :client(client) {
+          terms.has(client)
+        }
+      }
+  }
+}
+
+proof fn a_billable_day_has_all_terms(
+  page: Page,
+  hours: Hours,
+  terms: Map<Text, Terms>,
+  timeline: Timeline,
+) {
+  about is_certain(page, hours, timeline), is_billable(page, hours, terms)
+
+  require is_certain(page, hours, timeline) and is_billable(page, hours, terms)
+
+  claim has_all_terms(timeline, terms)
+
+  prove every interval in timeline.intervals { timeline.gives(interval.start, interval.task) }
 }
 
 pub fn bill(pages: [Page], hours: Hours, terms: Map<Text, Terms>) -> List<DayBill> {
@@ -63,6 +116,26 @@ pub fn bill(pages: [Page], hours: Hours, terms: Map<Text, Terms>) -> List<DayBil
       is_certain(day.page, hours, timeline)
         and is_fair(timeline, terms, charges)
         and every j, page in pages { i == j or page.date != day.page.date }
+    }
+  }
+
+  claim every at, day in result {
+    if day.status is :held(doubt) { is_doubtful(day.page, hours, doubt, is_repeated(pages, at)) }
+  }
+
+  // A day with two readings is held for that reason, unless its date or its lines are wrong too.
+  claim every day in result {
+    if has_two_readings(day.page, hours) {
+      day.status is :held(:two_readings(_, _) | :repeated_date | :bad_lines)
+    }
+  }
+
+  // The consultant is paid for every day that has nothing wrong with it.
+  claim every at, day in result {
+    if not is_repeated(pages, at)
+        and day.page.bad_lines.is_empty()
+        and is_billable(day.page, hours, terms) {
+      day.status is :billed(_, _)
     }
   }
 

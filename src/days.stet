@@ -3,7 +3,7 @@ import time
 import ./clock { Hours, Minute, Written }
 import ./diary { Page }
 import ./marks
-import ./readings { is_only_reading }
+import ./readings { are_extremes, is_only_reading, is_reading }
 import ./timeline { Timeline }
 import ./untangle { BadMark }
 
@@ -19,18 +19,39 @@ pub data Day { page: Page, outcome: Outcome }
 
 fn written_times(page: Page) -> List<Written> { page.entries.map(entry => entry.time) }
 
+pub spec fn times_of(page: Page) -> [Written] { page.entries.map(entry => entry.time) }
+
+pub spec fn is_repeated(pages: [Page], at: Int) -> Bool {
+  0 <= at < pages.size and any other, page in pages { other != at and page.date == pages[at].date }
+}
+
 // Every line was understood, the times have just one reading, the marks make sense, and the
 // timeline is what they say.
 pub spec fn is_certain(page: Page, hours: Hours, timeline: Timeline) -> Bool {
   page.bad_lines.is_empty() and any minutes: [Minute] {
-    is_only_reading(page.entries.map(entry => entry.time), hours, minutes)
+    is_only_reading(times_of(page), hours, minutes)
       and marks.is_sound(page.entries, minutes)
       and marks.lead_to(page.entries, minutes, timeline)
   }
 }
 
+// The reason for holding the page is true of it. The line that a reason names is only tested.
+pub spec fn is_doubtful(page: Page, hours: Hours, doubt: Doubt, has_twin: Bool) -> Bool {
+  times = times_of(page)
+  match doubt {
+    :repeated_date => has_twin
+    :bad_lines => not page.bad_lines.is_empty()
+    :no_reading(_) => every minutes: [Minute] { not is_reading(times, hours, minutes) }
+    :two_readings(earliest, latest) => are_extremes(times, hours, earliest, latest)
+    :bad_mark(_) => any minutes: [Minute] {
+      is_only_reading(times, hours, minutes) and not marks.is_sound(page.entries, minutes)
+    }
+  }
+}
+
 fn read_page(page: Page, hours: Hours) -> Outcome {
   claim if result is :settled(timeline) { is_certain(page, hours, timeline) }
+  claim if result is :held(doubt) { is_doubtful(page, hours, doubt, has_twin: false) }
 
   if not page.bad_lines.is_empty() { return :held(:bad_lines) }
   match readings.find(written_times(page), hours) {
@@ -49,8 +70,20 @@ fn repeated_dates(pages: [Page]) -> Set<time.Date> {
     }
   }
 
+  claim every at, page in pages {
+    if result.has(page.date) { is_repeated(pages, at) }
+  }
+
   var seen = Set<time.Date>(), repeated = Set<time.Date>()
-  for page in pages {
+  for at, page in pages {
+    invariant every date in seen {
+      any i in 0..at { pages[i].date == date }
+    }
+
+    invariant every i, other in pages {
+      if repeated.has(other.date) { is_repeated(pages, i) }
+    }
+
     if not seen.add(page.date) { repeated.add(page.date) }
   }
 
@@ -68,6 +101,10 @@ pub fn read(pages: [Page], hours: Hours) -> List<Day> {
     if day.outcome is :settled(_) {
       every j, page in pages { i == j or page.date != day.page.date }
     }
+  }
+
+  claim every at, day in result {
+    if day.outcome is :held(doubt) { is_doubtful(day.page, hours, doubt, is_repeated(pages, at)) }
   }
 
   repeated = repeated_dates(pages)

@@ -23,12 +23,23 @@ pub spec fn is_only_reading(times: [Written], hours: Hours, minutes: [Minute]) -
   }
 }
 
+// They are two different readings, and every reading lies between them.
+pub spec fn are_extremes(times: [Written], hours: Hours, first: [Minute], last: [Minute]) -> Bool {
+  first != last
+    and is_reading(times, hours, first)
+    and is_reading(times, hours, last)
+    and every other: [Minute] {
+      if is_reading(times, hours, other) {
+        every i in 0..times.size { first[i] <= other[i] <= last[i] }
+      }
+    }
+}
+
 pub fn find(times: [Written], hours: Hours) -> Readings {
   claim match result {
     :impossible(_) => every minutes: [Minute] { not is_reading(times, hours, minutes) }
     :one(minutes) => is_only_reading(times, hours, minutes)
-    :several(first, last) =>
-      first != last and is_reading(times, hours, first) and is_reading(times, hours, last)
+    :several(first, last) => are_extremes(times, hours, first, last)
   }
 
   first = earliest(times, hours) catch e { return :impossible(e.at) }
