@@ -21,7 +21,7 @@ spec fn is_fair(timeline: Timeline, terms: Map<Text, Terms>, charges: Map<Text, 
     if interval.task.party is :client(client) { charges.has(client) }
   })
     and every client, charge in charges {
-      charge.worked == timeline.minutes_for(:client(client))
+      charge.worked == timeline.counted_for(:client(client))
         and 0 < charge.worked <= 1440
         and terms.get(client) is some(agreed)
         and charge.billed == agreed.billable(charge.worked)

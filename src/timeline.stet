@@ -138,7 +138,47 @@ pub fn Timeline.joined(self) -> List<Interval> {
 
 pub fn Timeline.span(self) -> Int { @end - @start }
 
+spec fn belongs(intervals: [Interval], minute: Int, party: Party) -> Bool {
+  any interval in intervals { interval.covers(minute) and interval.task.party == party }
+}
+
+// Counts the party's minutes one by one.
+pub spec fn Timeline.counted_for(self, party: Party) -> Int {
+  opaque
+
+  range_list(@start, @end).count(minute => belongs(@intervals, minute, party))
+}
+
+proof fn lengths_count_minutes(timeline: Timeline, party: Party, count: Int) {
+  require 0 <= count <= timeline.intervals.size
+
+  spec intervals = timeline.intervals
+  spec end = if count == 0 { timeline.start } else { intervals[count - 1].end }
+  claim intervals[..count].sum(interval => if interval.task.party == party {
+    interval.minutes()
+  } else {
+    0
+  }) == range_list(timeline.start, end).count(minute => belongs(intervals, minute, party))
+
+  if count > 0 {
+    lengths_count_minutes(timeline, party, count - 1)
+    last = intervals[count - 1]
+    prove every minute in last.start..last.end {
+      belongs(intervals, minute, party) == (last.task.party == party)
+    }
+
+    prove range_list(timeline.start, end)
+      == range_list(timeline.start, last.start) + range_list(last.start, end)
+    prove range_list(last.start, end).count(minute => belongs(intervals, minute, party))
+      == if last.task.party == party { last.minutes() } else { 0 }
+  }
+}
+
 pub fn Timeline.minutes_for(self, party: Party) -> Int {
+  claim 0 <= result <= @end - @start
+  claim (result > 0) == any interval in @intervals { interval.task.party == party }
+  claim result == @counted_for(party) by { lengths_count_minutes(self, party, @intervals.size) }
+
   @intervals.sum(interval => if interval.task.party == party { interval.minutes() } else { 0 })
 }
 
@@ -154,4 +194,6 @@ pub proof fn no_minute_has_two_owners(timeline: Timeline, minute: Int, a: Task, 
 
 pub proof fn work_and_breaks_fill_the_span(timeline: Timeline) {
   claim timeline.worked() + timeline.breaks() == timeline.end - timeline.start
+  claim timeline.span() == timeline.end - timeline.start
+  claim timeline.breaks() == timeline.counted_for(:nobody)
 }
