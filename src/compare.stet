@@ -33,7 +33,7 @@ pub fn with_old_reader(diary_text: Str, days: [Day]) -> Comparison {
 fn describe_difference(day: Day, old_day: OldDay) -> Text? {
   (summary, intervals) = match day.outcome {
     :held(doubt) => ("held for review: {review.reason(doubt)}", List<Interval>())
-    :settled(timeline) => ("the readers differ", timeline.joined())
+    :settled(timeline) => ("the readers differ", timeline.joined().intervals)
   }
 
   stretches = intervals.map(interval => Stretch.of(interval))

@@ -121,10 +121,26 @@ fn Timeline.cut_back(edit self, end: Minute, line: Int) {
   }
 }
 
-// Returns the intervals, with neighbors that have the same task made into one.
-pub fn Timeline.joined(self) -> List<Interval> {
+// Returns the same day, with neighbors that have the same task made into one.
+pub fn Timeline.joined(self) -> Timeline {
+  claim every minute: Int, task: Task { result.gives(minute, task) == @gives(minute, task) } by {
+    every_minute_has_an_owner(result, minute)
+  }
+
+  claim every i in 1..result.intervals.size {
+    result.intervals[i - 1].task != result.intervals[i].task
+  }
+
   var joined = List<Interval>()
-  for interval in @intervals {
+  for at, interval in @intervals {
+    spec done = if at == 0 { @start } else { @intervals[at - 1].end }
+
+    invariant tiles(joined, @start, done)
+    invariant every i in 1..joined.size { joined[i - 1].task != joined[i].task }
+    invariant every run in joined {
+      every minute in run.start..run.end { @gives(minute, run.task) }
+    }
+
     if edit joined.last() is some(last) and last.task == interval.task {
       last.end = interval.end
       last.source.last = interval.source.last
@@ -133,7 +149,7 @@ pub fn Timeline.joined(self) -> List<Interval> {
     }
   }
 
-  joined
+  Timeline { start: @start, end: @end, intervals: joined }
 }
 
 pub fn Timeline.span(self) -> Int { @end - @start }
@@ -186,6 +202,15 @@ pub fn Timeline.breaks(self) -> Int { @minutes_for(:nobody) }
 
 pub fn Timeline.worked(self) -> Int {
   @intervals.sum(interval => if interval.task.party is :client(_) { interval.minutes() } else { 0 })
+}
+
+pub proof fn every_minute_has_an_owner(timeline: Timeline, minute: Int) {
+  claim (timeline.start <= minute < timeline.end)
+    == any interval in timeline.intervals { interval.covers(minute) }
+
+  if timeline.intervals.find_where(interval => minute < interval.end) is some(at) {
+    prove minute < timeline.start or timeline.intervals[at].covers(minute)
+  }
 }
 
 pub proof fn no_minute_has_two_owners(timeline: Timeline, minute: Int, a: Task, b: Task) {

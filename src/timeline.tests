@@ -45,3 +45,11 @@ test "a later correction wins" {
   timeline.correct(10, task("a"), 9)
   expect shown(timeline) == "0-59 a @1-8, 59-110 c @8-9, 110-120 a @9-9"
 }
+
+test "joining merges only neighbors with the same client and note, and spans their lines" {
+  var timeline = morning()
+  timeline.correct(10, task("b"), 4)
+  timeline.extend(130, task("b"), Source { first: 4, last: 5 })
+  timeline.extend(140, Task { ..task("b"), note: "call" }, Source { first: 5, last: 6 })
+  expect shown(timeline.joined()) == "0-60 a @1-2, 60-90 break @2-3, 90-130 b @3-5, 130-140 b @5-6"
+}
