@@ -42,3 +42,25 @@ test "an old reader that finds other days is refused" {
   OldDiary.read_diary.answer_next([])
   expect compared("9 + a; 5 .") fails DifferentDays {}
 }
+
+// The real old reader only ever differs on am and pm, so these answers are made up.
+test "any other difference in a stretch is listed, and its neighbors aren't" {
+  first = Stretch { start: 540, end: 600, who: "a", note: "" }
+  second = Stretch { start: 600, end: 1020, who: "b", note: "call" }
+  ours = "new 10:00-17:00 b call lines 3-4"
+  cases: List<(List<Stretch>, Text)> = [
+    ([first], ours),
+    ([first, Stretch { ..second, start: 601 }], "{ours}; old 10:01-17:00 b call"),
+    ([first, Stretch { ..second, end: 1019 }], "{ours}; old 10:00-16:59 b call"),
+    ([first, Stretch { ..second, who: "B" }], "{ours}; old 10:00-17:00 B call"),
+    ([first, Stretch { ..second, note: "" }], "{ours}; old 10:00-17:00 b"),
+    ([first, second, Stretch { ..first, start: 1020, end: 1021 }], "old 17:00-17:01 a"),
+  ]
+
+  for (stretches, expected) in cases {
+    OldDiary.read_diary.answer_next([OldDay { line: 1, stretches, error: none }])
+    lines = differences("9 + a; 10 + b call; 5 .")
+    rows = lines[1..lines.size - 1].map(line => line.words().list().join(" "))
+    expect rows.join("; ") == expected
+  }
+}

@@ -2,12 +2,26 @@
 import glue
 import time
 import ./clock { Minute }
+import ./diary { Task }
 import ./timeline { Interval }
 
 // `who` is a client's name, or "break".
 pub data Stretch { start: Minute, end: Minute, who: Text, note: Text }
 
+pub spec fn Stretch.is_for(self, task: Task) -> Bool {
+  @note == task.note and match task.party {
+    :client(name) => @who == name
+    :nobody => @who == "break"
+  }
+}
+
+pub spec fn Stretch.matches(self, interval: Interval) -> Bool {
+  @start == interval.start and @end == interval.end and @is_for(interval.task)
+}
+
 pub fn Stretch.of(interval: Interval) -> Stretch {
+  claim result.matches(interval)
+
   task = interval.task
   Stretch { start: interval.start, end: interval.end, who: task.party.name(), note: task.note }
 }
