@@ -10,12 +10,62 @@ import ./timeline { Interval, Timeline }
 
 type Row = List<Text>
 
-type Sheet { rows: List<Row> = [], worked: Int = 0, billed: Int = 0 }
+// One client's part of a billed day.
+data Workday { date: time.Date, intervals: List<Interval>, charge: Charge }
 
-fn Sheet.add_day(edit self, date: time.Date, intervals: [Interval], charge: Charge) {
-  for interval in intervals {
-    @rows.push([
-      "{date}",
+type Sheet { days: List<Workday> = [], worked: Int = 0, billed: Int = 0 }
+  // A total adds up the days as they were rounded, and isn't rounded again.
+  claim @worked == @days.sum(day => day.charge.worked)
+  claim @billed == @days.sum(day => day.charge.billed)
+
+fn Sheet.add(edit self, take day: Workday) {
+  @worked += day.charge.worked
+  @billed += day.charge.billed
+  @days.push(day)
+}
+
+spec fn workday(day: DayBill, client: Text) -> Workday? {
+  :billed(timeline, charges) = day.status else return none
+  intervals = timeline.intervals.filter(interval => interval.task.party == :client(client))
+  Workday { date: day.page.date, intervals, charge: try charges.get(client) }
+}
+
+// The client's sheet has each day that they are charged for, once and in order, and no other.
+spec fn has_sheet(sheets: Map<Text, Sheet>, client: Text, days: [DayBill]) -> Bool {
+  theirs = days.filter_map(day => workday(day, client))
+  if sheets.get(client) is some(sheet) {
+    sheet.days == theirs and theirs.size > 0
+  } else {
+    theirs.size == 0
+  }
+}
+
+fn gather(days: [DayBill]) -> Map<Text, Sheet> {
+  claim every client: Text { has_sheet(result, client, days) }
+
+  var sheets = Map<Text, Sheet>()
+  for at, day in days {
+    invariant every client: Text { has_sheet(sheets, client, days[..at]) }
+
+    :billed(timeline, charges) = day.status else continue
+    for client, charge in charges {
+      invariant every other: Text {
+        has_sheet(sheets, other, days[..if _rest.has(other) { at } else { at + 1 }])
+      }
+
+      intervals = timeline.intervals.filter(interval => interval.task.party == :client(client))
+      sheets.get_or_insert(client, Sheet {}).add(Workday { date: day.page.date, intervals, charge })
+    }
+  }
+
+  sheets
+}
+
+fn Workday.rows(self) -> List<Row> {
+  var rows = List<Row>()
+  for interval in @intervals {
+    rows.push([
+      "{@date}",
       clock.range_text(interval.start, interval.end),
       length_text(interval.minutes()),
       interval.source.text(),
@@ -23,9 +73,8 @@ fn Sheet.add_day(edit self, date: time.Date, intervals: [Interval], charge: Char
     ])
   }
 
-  @rows.push(total_row("{date}", charge.worked, charge.billed))
-  @worked += charge.worked
-  @billed += charge.billed
+  rows.push(total_row("{@date}", @charge.worked, @charge.billed))
+  rows
 }
 
 fn total_row(label: Str, worked: Int, billed: Int) -> Row {
@@ -33,13 +82,15 @@ fn total_row(label: Str, worked: Int, billed: Int) -> Row {
 }
 
 fn Sheet.text(self, client: Str, terms: Terms) -> Text {
+  rows = @days.flat_map(day => day.rows()) + [total_row("Total", @worked, @billed)]
   "Timesheet for {printf.replace_control_chars(client)}, {terms.description()}\n"
-    + unicode.format_table(@rows + [total_row("Total", @worked, @billed)], [:left, :left, :right])
+    + unicode.format_table(rows, [:left, :left, :right])
 }
 
-fn balance_row(date: time.Date, timeline: Timeline) -> Row {
+fn balance_row(day: DayBill) -> Row? {
+  :billed(timeline, _) = day.status else return none
   lengths = [timeline.worked(), timeline.breaks(), timeline.span()]
-  ["{date}"] + lengths.map(minutes => length_text(minutes))
+  ["{day.page.date}"] + lengths.map(minutes => length_text(minutes))
 }
 
 fn balance_table(rows: [Row]) -> Text {
@@ -47,22 +98,20 @@ fn balance_table(rows: [Row]) -> Text {
   unicode.format_table([heading] + rows, [:left, :right, :right, :right])
 }
 
-pub fn text(days: [DayBill], terms: Map<Text, Terms>) -> Text {
-  var sheets = Map<Text, Sheet>(), balances = List<Row>(), reviews = List<Text>()
-  for day in days.sorted_by(day => day.page.date) {
-    match day.status {
-      :billed(timeline, charges) => {
-        balances.push(balance_row(day.page.date, timeline))
-        for client, charge in charges {
-          intervals = timeline.intervals.filter(interval => interval.task.party == :client(client))
-          sheets.get_or_insert(client, Sheet {}).add_day(day.page.date, intervals, charge)
-        }
-      }
-      :held(doubt) => reviews.push(review.explain(day.page, doubt))
-      :no_terms(missing) =>
-        reviews.push(review.quote(day.page, "line {missing.line}: {missing.client} has no terms"))
-    }
+fn review_of(day: DayBill) -> Text? {
+  match day.status {
+    :billed(_, _) => none
+    :held(doubt) => review.explain(day.page, doubt)
+    :no_terms(missing) =>
+      review.quote(day.page, "line {missing.line}: {missing.client} has no terms")
   }
+}
+
+pub fn text(days: [DayBill], terms: Map<Text, Terms>) -> Text {
+  by_date = days.sorted_by(day => day.page.date)
+  sheets = gather(by_date)
+  balances = by_date.filter_map(day => balance_row(day))
+  reviews = by_date.filter_map(day => review_of(day))
 
   var sections = sheets.keys().sorted().map(client => sheets[client].text(client, terms[client]))
   if not balances.is_empty() { sections.push(balance_table(balances)) }
