@@ -17,7 +17,13 @@ pub fn reason(doubt: Doubt) -> Text {
 
 pub fn title(page: Page) -> Text { "{page.date} (line {page.heading.number})" }
 
+pub fn heading(page: Page, why: Str) -> Text {
+  "{title(page)}: {printf.replace_control_chars(why)}\n"
+}
+
 pub fn explain(page: Page, doubt: Doubt) -> Text {
+  claim result.starts_with("{page.date}") and result.starts_with(heading(page, reason(doubt)))
+
   var remarks = Map<Int, Text>()
   for bad in page.bad_lines { remarks[bad.line] = bad.flaw.message }
   if doubt is :two_readings(earliest, latest) {
@@ -37,6 +43,8 @@ fn choice(earliest: Minute, latest: Minute) -> Text {
 
 // Lists a page's lines under the reason. `remarks` has a few words for some of the line numbers.
 pub fn quote(page: Page, why: Str, remarks: Map<Int, Text> = Map()) -> Text {
+  claim result.starts_with("{page.date}") and result.starts_with(heading(page, why))
+
   var rows = List<List<Text>>()
   for line in page.body {
     if line.text.is_blank() { continue }
@@ -45,5 +53,5 @@ pub fn quote(page: Page, why: Str, remarks: Map<Int, Text> = Map()) -> Text {
     rows.push(["", "line {line.number}", words + remark])
   }
 
-  "{title(page)}: {printf.replace_control_chars(why)}\n" + unicode.format_table(rows, [])
+  heading(page, why) + unicode.format_table(rows, [])
 }

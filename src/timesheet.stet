@@ -6,6 +6,7 @@ import ./billing { Charge, DayBill }
 import ./clock { length_text }
 import ./review
 import ./terms { Terms }
+import ./text_lemmas { join_keeps, plus_keeps }
 import ./timeline { Interval, Timeline }
 
 type Row = List<Text>
@@ -99,6 +100,12 @@ fn balance_table(rows: [Row]) -> Text {
 }
 
 fn review_of(day: DayBill) -> Text? {
+  claim (result is none) == (day.status is :billed(_, _))
+  claim if result is some(shown) { shown.starts_with("{day.page.date}") }
+  claim if day.status is :held(doubt) {
+    result is some(shown) and shown.starts_with(review.heading(day.page, review.reason(doubt)))
+  }
+
   match day.status {
     :billed(_, _) => none
     :held(doubt) => review.explain(day.page, doubt)
@@ -107,16 +114,42 @@ fn review_of(day: DayBill) -> Text? {
   }
 }
 
+fn review_section(days: [DayBill]) -> Text? {
+  claim every day in days {
+    if review_of(day) is some(shown) { result is some(section) and section.contains(shown) }
+  }
+
+  reviews = days.filter_map(day => review_of(day))
+  if reviews.is_empty() { return none }
+  heading = "For review, and not billed\n"
+  section = heading + reviews.join("")
+  prove every at, shown in reviews { section.contains(shown) } by {
+    prove appears_at(shown.bytes, shown.bytes, 0)
+    join_keeps(reviews, "", at, shown.bytes)
+    plus_keeps(heading.bytes, reviews.join(""), shown.bytes)
+  }
+
+  section
+}
+
 pub fn text(days: [DayBill], terms: Map<Text, Terms>) -> Text {
+  // Each day that isn't billed is shown for review.
+  claim every day in days {
+    if review_of(day) is some(shown) { result.contains(shown) }
+  }
+
   by_date = days.sorted_by(day => day.page.date)
   sheets = gather(by_date)
   balances = by_date.filter_map(day => balance_row(day))
-  reviews = by_date.filter_map(day => review_of(day))
 
   var sections = sheets.keys().sorted().map(client => sheets[client].text(client, terms[client]))
   if not balances.is_empty() { sections.push(balance_table(balances)) }
-  if not reviews.is_empty() {
-    sections.push("For review, and not billed\n" + reviews.join(""))
+  if review_section(by_date) is some(section) { sections.push(section) }
+
+  prove every day in by_date {
+    if review_of(day) is some(shown) { sections.join("\n").contains(shown) }
+  } by {
+    if review_of(day) is some(shown) { join_keeps(sections, "\n", sections.size - 1, shown.bytes) }
   }
 
   sections.join("\n")
