@@ -19,6 +19,22 @@ test "am, pm and the 24-hour clock settle it" {
   expect could_be("12am") == "00:00 24:00"
 }
 
+test "every minute of the day can be written on either clock" {
+  for hour in 0..24 {
+    for past in 0..60 {
+      exact = "{hour.zero_pad(2)}:{past.zero_pad(2)}"
+      face = "{(hour + 11) % 12 + 1}:{past.zero_pad(2)}"
+      halves = [hour % 12, hour % 12 + 12].map(it => "{it.zero_pad(2)}:{past.zero_pad(2)}")
+      either = halves.join(" ") + if face == "12:00" { " 24:00" } else { "" }
+      suffix = if hour < 12 { "am" } else { "pm" }
+
+      expect could_be(face) == either
+      expect could_be(face + suffix) == if exact == "00:00" { "00:00 24:00" } else { exact }
+      expect could_be(exact) == if 10 <= hour <= 12 { either } else { exact }
+    }
+  }
+}
+
 test "what isn't a time is refused" {
   word = each("", "a", "9:5", "9:", ":30", "9:60", "25", "24:01", "13p", "0a", "930", "+9", "9é")
   expect could_be(word) == "not a time"

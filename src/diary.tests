@@ -33,4 +33,5 @@ test "a bad line spoils only its own page" {
 }
 
 expect parse("\n9 + acme\n2027-01-04") fails NoDate { line: 2 }
+expect parse("0000-01-01") fails NoDate { line: 1 }
 expect parse("") == Diary {}

@@ -1,5 +1,6 @@
 // These tests run the real main on a simulated machine.
 import server/scenarios { CommandResult, run_command, write_file }
+import ./old_diary { OldDay, OldDiary }
 
 const example_diary: Str = embed "../example/diary.txt"
 const example_terms: Str = embed "../example/terms.csv"
@@ -75,5 +76,40 @@ test "rewrite names the days that it left alone" with scenarios {
     result = run_command("rewrite diary")
     expect result.exit_code == 1 and result.stdout.ends_with("\n9 + bolt post-mortem\n11 .\n")
     expect result.stderr.starts_with("timesheet: 2027-01-05 (line 13) is left as it was")
+  })
+}
+
+fn breakdown(message: Str) -> CommandResult { CommandResult { ..refusal(message), exit_code: 3 } }
+
+test "nothing is compared if the old reader fails, or finds other days" with scenarios {
+  with_tool(() => {
+    OldDiary.read_diary.answer_next(glue.LibraryError { message: "no luck" })
+    expect run_command("compare diary") == breakdown("the old reader failed: no luck")
+
+    OldDiary.read_diary.answer_next([2, 14].map(line => OldDay {
+      line,
+      stretches: [],
+      error: none,
+    }))
+
+    expect run_command("compare diary") == breakdown("the old reader found different days")
+  })
+}
+
+test "no diary is printed if the old writer fails, or changes a day" with scenarios {
+  with_tool(() => {
+    OldDiary.write_day.answer_next(glue.LibraryError { message: "no luck" })
+    expect run_command("rewrite diary") == breakdown("the old writer failed: no luck")
+
+    OldDiary.write_day.answer_next("2027-01-04\n9a + acme audit plan\n5:05p .\n")
+    expect run_command("rewrite diary") == breakdown("the old writer changed what the diary means")
+  })
+}
+
+test "a command line that can't be used exits with 2" with scenarios {
+  arguments = each("", "bill diary", "audit diary", "compare diary --hour 7-19")
+  with_tool(() => {
+    result = run_command(arguments)
+    expect result.exit_code == 2 and result.stdout.is_empty()
   })
 }

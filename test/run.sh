@@ -20,6 +20,14 @@ diff "$example/timesheets.txt" out
 
 expect_exit 2 bill missing "$example/terms.csv"
 
+# A timesheet that couldn't be written mustn't look as if it was.
+if [ -c /dev/full ]; then
+  code=0
+  "$PROGRAM" bill "$example/diary.txt" "$example/terms.csv" > /dev/full 2> errors || code=$?
+  [ "$code" = 3 ]
+  grep -qF 'the output is incomplete' errors
+fi
+
 expect_exit 1 compare "$example/diary.txt"
 grep -qF 'old  09:00-11:00  bolt post-mortem' out
 
