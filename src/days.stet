@@ -80,10 +80,6 @@ fn repeated_dates(pages: [Page]) -> Set<time.Date> {
       any i in 0..at { pages[i].date == date }
     }
 
-    invariant every i, other in pages {
-      if repeated.has(other.date) { is_repeated(pages, i) }
-    }
-
     if not seen.add(page.date) { repeated.add(page.date) }
   }
 

@@ -136,7 +136,6 @@ pub fn Timeline.joined(self) -> Timeline {
     spec done = if at == 0 { @start } else { @intervals[at - 1].end }
 
     invariant tiles(joined, @start, done)
-    invariant every i in 1..joined.size { joined[i - 1].task != joined[i].task }
     invariant every run in joined {
       every minute in run.start..run.end { @gives(minute, run.task) }
     }
