@@ -1,3 +1,4 @@
+import glue
 import ./clock { Hours, any_hour }
 import ./diary
 
@@ -63,4 +64,10 @@ test "any other difference in a stretch is listed, and its neighbors aren't" {
     rows = lines[1..lines.size - 1].map(line => line.words().list().join(" "))
     expect rows.join("; ") == expected
   }
+}
+
+test "a line of no-break spaces is blank only to the new reader" {
+  expect differences("\u{a0}; 9 + a; 5 .").has("  old  can't read it: line 2: not a time")
+  expect with_old_reader("\u{a0}\n", []) fails glue.LibraryError { .. }
+  expect diary.parse("\u{a0}\n").pages.is_empty()
 }
