@@ -53,6 +53,7 @@ fn OpenTasks.resume(edit self, is_wanted: fn(Task) -> Bool) {
 // `minutes` has the settled time of each entry.
 pub fn follow(entries: [Entry], minutes: [Minute]) -> Timeline {
   require entries.size == minutes.size and not entries.is_empty()
+  proved require every i in 1..minutes.size { minutes[i - 1] <= minutes[i] }
   claim succeeds == marks.is_sound(entries, minutes)
   claim if succeeds { marks.lead_to(entries, minutes, result) }
 
