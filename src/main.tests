@@ -113,3 +113,27 @@ test "a command line that can't be used exits with 2" with scenarios {
     expect result.exit_code == 2 and result.stdout.is_empty()
   })
 }
+
+test "a mark after a lone CR isn't billed as part of the note before it" with scenarios {
+  with_tool(() => {
+    write_file("diary", "2027-01-04\n9 + acme plan\r12 + bolt\n5 .\n")
+    result = run_command("bill diary terms")
+    expect result.exit_code == 1
+    expect result.stdout == """
+      For review, and not billed
+      2027-01-04 (line 1): not every line is shorthand
+        line 2  9 + acme plan 12 + bolt  [expected LF or CR LF, and not another kind of line break]
+        line 3  5 .
+
+      """
+  })
+}
+
+test "a diary whose lines end in CR isn't skipped as one long comment" with scenarios {
+  arguments = each("bill diary terms", "compare diary", "rewrite diary")
+  with_tool(() => {
+    write_file("diary", example_diary.replace("\n", "\r"))
+    expect run_command(arguments)
+      == refusal("diary: line 1: expected LF or CR LF, and not another kind of line break")
+  })
+}
