@@ -55,3 +55,34 @@ test "each day of a drawn diary is settled or held as the slow reader has it" (s
     expect day.outcome is :settled(timeline) and runs(timeline) == worked.runs((a, b) => a == b)
   }
 }
+
+fn dated_work(days: [Day]) -> List<(time.Date, List<(Int, Int, diary.Task)>)> {
+  days.filter_map(day => {
+    :settled(timeline) = day.outcome else return none
+    (day.page.date, timeline.intervals.map(it => (Int(it.start), Int(it.end), it.task)))
+  })
+}
+
+// An editor may show any of Unicode's line breaks as the end of a line.
+test "however a line ends, it's read as usual or a person is shown it" (seed: Int, position: u16) {
+  written = drawn.draw(seed)
+  lines = written.text.lines()
+  if lines.is_empty() { return }
+  number = Int(position) % lines.size + 1
+  usual = read(diary.parse(written.text).pages, clock.any_hour)
+
+  for ending in ["\r", "\u{b}", "\u{c}", "\u{85}", "\u{2028}", "\u{2029}"] {
+    text = lines[..number].join("\n") + ending + lines[number..].join("\n")
+    parsed = diary.parse(text) catch _ {
+      expect number <= written.preamble.size + 1
+      continue
+    }
+
+    days = read(parsed.pages, clock.any_hour)
+    is_shown = days.any(day => {
+      day.outcome is :held(_) and day.page.body.any(line => line.number == number)
+    })
+
+    expect is_shown or (days.size == usual.size and dated_work(days) == dated_work(usual))
+  }
+}
