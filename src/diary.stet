@@ -42,6 +42,7 @@ pub table Flaw | message: Str {
   not_a_time   | "expected a date such as 2027-01-04, or a time such as 9, 9:15, 2p or 14:30"
   not_a_mark   | "expected + CLIENT, > CLIENT, <, < CLIENT, ~ MINUTES CLIENT or . after the time"
   not_a_length | "expected a number of minutes from 1 to 1440 after ~"
+  not_one_line | "expected LF or CR LF, and not another kind of line break"
 }
 
 pub fn Party.named(word: Str) -> Party {
@@ -55,7 +56,14 @@ pub fn Party.name(self) -> Str {
   }
 }
 
-pub fn Line.is_ignored(self) -> Bool { @text.is_blank() or @text.trim().starts_with("#") }
+// An editor may show it as several lines, so a note or a comment could hide a mark.
+fn Line.has_line_break(self) -> Bool {
+  @text.trim().chars.any(c => c is '\r' | '\u{b}' | '\u{c}' | '\u{85}' | '\u{2028}' | '\u{2029}')
+}
+
+fn Line.is_comment(self) -> Bool { @text.trim().starts_with("#") and not @has_line_break() }
+
+pub fn Line.is_ignored(self) -> Bool { @text.is_blank() or @is_comment() }
 
 fn Line.date(self) -> time.Date? {
   date = try time.Date.parse(@text.trim())
@@ -74,6 +82,8 @@ pub fn parse(text: Str) -> Diary {
       page.add(line)
     } else if line.is_ignored() {
       diary.preamble.push(line)
+    } else if line.has_line_break() {
+      fail BadLine { line: line.number, flaw: :not_one_line }
     } else {
       fail NoDate { line: line.number }
     }
@@ -94,6 +104,7 @@ fn Page.add(edit self, line: Line) {
 }
 
 fn parse_entry(line: Line) -> Entry {
+  if line.has_line_break() { fail Flaw.not_one_line }
   words = line.text.words().list()
   time = clock.parse_time(words[0]) else fail Flaw.not_a_time
   Entry { line: line.number, time, mark: parse_mark(words[1..]) }

@@ -32,6 +32,11 @@ test "a bad line spoils only its own page" {
   expect pages[1].entries.size == 1 and pages[1].bad_lines.is_empty()
 }
 
+test "a form feed or a spare CR at either end of a line is only white space" {
+  page = parse("# January\r\r\n\u{c}2027-01-04\n\r9 + a\r\r\n\u{c}\n5 .\r").pages[0]
+  expect page.entries.size == 2 and page.bad_lines.is_empty()
+}
+
 expect parse("\n9 + acme\n2027-01-04") fails NoDate { line: 2 }
 expect parse("0000-01-01") fails NoDate { line: 1 }
 expect parse("") == Diary {}

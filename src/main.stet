@@ -40,7 +40,12 @@ fn read_text(file: cli.File) -> Text {
 
 fn parse_diary(file: cli.File, text: Str) -> Diary {
   diary.parse(text) catch e {
-    fail bad_input("{file.text()}: line {e.line}: expected a date such as 2027-01-04")
+    (line, message) = match e {
+      diary.NoDate(missing) => (missing.line, "expected a date such as 2027-01-04")
+      diary.BadLine(bad) => (bad.line, bad.flaw.message)
+    }
+
+    fail bad_input("{file.text()}: line {line}: {message}")
   }
 }
 
