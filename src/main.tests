@@ -137,3 +137,12 @@ test "a diary whose lines end in CR isn't skipped as one long comment" with scen
       == refusal("diary: line 1: expected LF or CR LF, and not another kind of line break")
   })
 }
+
+test "a line of no-break spaces is rewritten as one that the old reader skips too" with scenarios {
+  with_tool(() => {
+    write_file("diary", "\u{a0}\n2027-01-04\n9 + acme\n\u{a0}\n5 .\n")
+    write_file("rewritten", run_command("rewrite diary").stdout)
+    expect run_command("compare rewritten")
+      == CommandResult { stdout: "The readers agree on 1 of 1 day.\n" }
+  })
+}
