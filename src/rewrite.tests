@@ -1,4 +1,6 @@
 import ./clock { any_hour }
+import ./compare
+import ./drawn
 
 // Lines are separated by semicolons.
 fn rewritten(text: Str, hours: Hours = any_hour) -> Text {
@@ -40,4 +42,25 @@ test "a writer that changes a day is caught" {
   )
 
   expect rewritten("2027-01-04;9 + a;5 .") fails ChangedMeaning {}
+}
+
+// The two readers might disagree on whether a line of these is blank, a comment or neither.
+const odd_chars: List<Char> =
+  "# \t\r\u{b}\u{c}\u{1c}\u{85}\u{a0}\u{2003}\u{200b}\u{2028}\u{3000}\u{feff}".char_list()
+
+test "the old reader agrees on each day that was rewritten, whatever else the diary has" (
+  seed: Int,
+  position: u16,
+  picks: [u8; 3],
+) {
+  var lines = drawn.draw(seed).text.lines().map(line => "{line}")
+  odd_line = picks.map(pick => "{odd_chars[Int(pick) % odd_chars.size]}").join("")
+  lines.insert(Int(position) % (lines.size + 1), odd_line)
+  parsed = diary.parse(lines.join("\n")) catch _ { return }
+  original = days.read(parsed.pages, any_hour)
+
+  text = through_old_writer(parsed.preamble, original, any_hour)
+  comparison = compare.with_old_reader(text, days.read(diary.parse(text).pages, any_hour))
+  settled = original.count(day => day.outcome is :settled(_))
+  expect comparison.text.contains("The readers agree on {settled} of {original.size} ")
 }
