@@ -28,7 +28,7 @@ SPEC.md is a brief, and no real diary came with it. These are the choices that t
 - A stop doesn't need interrupted work to be resumed first.
 - A date with no marks is an empty day. A mistyped date is a bad line of the day above, so both are held.
 - A day with several faults is held for the first of these: a repeated date, a bad line, its readings, a bad mark, a client with no terms.
-- A line of only no-break or other Unicode spaces is blank. The old reader refuses it, so `compare` reports that day, or exits with 3 if the line is before the first date.
+- A line of only no-break or other Unicode spaces is blank. The old reader refuses it, so `compare` reports that day, or exits with 3 if the line is before the first date. `rewrite` empties each blank line outside a held day, so the old reader can read the result.
 - A line ends in LF or CR LF. One with another kind of line break in it, such as a lone CR or U+2028, is a bad line, even if it begins with `#`. A CR or a form feed at either end of a line is only white space.
 - Anything but comments before the first date stops the run.
 - A client's name is one word, and its case matters.

@@ -61,9 +61,9 @@ fn Line.has_line_break(self) -> Bool {
   @text.trim().chars.any(c => c is '\r' | '\u{b}' | '\u{c}' | '\u{85}' | '\u{2028}' | '\u{2029}')
 }
 
-fn Line.is_comment(self) -> Bool { @text.trim().starts_with("#") and not @has_line_break() }
+pub fn Line.is_comment(self) -> Bool { @text.trim().starts_with("#") and not @has_line_break() }
 
-pub fn Line.is_ignored(self) -> Bool { @text.is_blank() or @is_comment() }
+fn Line.is_ignored(self) -> Bool { @text.is_blank() or @is_comment() }
 
 fn Line.date(self) -> time.Date? {
   date = try time.Date.parse(@text.trim())

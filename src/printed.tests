@@ -185,16 +185,21 @@ fn exact_time(minute: Int) -> Text {
 
 fn as_written(lines: [drawn.Line]) -> Text { lines.map(line => "{line.text}\n").join("") }
 
+fn with_blanks_emptied(lines: [drawn.Line]) -> Text {
+  lines.map(line => if line.words.is_empty() { "\n" } else { "{line.text}\n" }).join("")
+}
+
 fn expected_page(day: Day, worked: Worked) -> Text {
   var text = "{day.date()}\n"
   runs = joined(worked)
   for run in runs { text.add("{exact_time(run.start)} + {job_text(run)}\n") }
   if runs.last() is some(run) { text.add("{exact_time(run.end)} .\n") }
-  text + as_written(day.body.filter(line => day.marks.all(mark => mark.line != line.number)))
+  asides = day.body.filter(line => day.marks.all(mark => mark.line != line.number))
+  text + with_blanks_emptied(asides)
 }
 
 fn expected_rewrite(diary: Drawn) -> CommandResult {
-  var result = CommandResult { stdout: as_written(diary.preamble) }
+  var result = CommandResult { stdout: with_blanks_emptied(diary.preamble) }
   for day in diary.days {
     page = expected_page(day, slow_reader.read(diary, day)) catch held {
       result.exit_code = 1

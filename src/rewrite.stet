@@ -58,12 +58,23 @@ fn means_the_same(text: Str, original: [Day], hours: Hours) -> Bool {
 
 fn copied(lines: [Line]) -> Text { lines.map(line => "{line.text}\n").join("") }
 
+// A blank line is emptied, since it may have spaces that the old reader doesn't skip.
+fn comments_and_blanks(lines: [Line]) -> Text {
+  var text = ""
+  for line in lines {
+    if line.text.is_blank() { text.add("\n") }
+    if line.is_comment() { text.add("{line.text}\n") }
+  }
+
+  text
+}
+
 // A settled day's comments follow its new marks, and a held day is copied as it is.
 fn rewrite_day(day: Day) -> Text {
   page = day.page
   :settled(timeline) = day.outcome else return copied([page.heading]) + copied(page.body)
   stretches = timeline.joined().intervals.map(interval => Stretch.of(interval))
-  OldDiary.write_day(page.date, stretches) + copied(page.body.filter(line => line.is_ignored()))
+  OldDiary.write_day(page.date, stretches) + comments_and_blanks(page.body)
 }
 
 pub fn through_old_writer(preamble: [Line], original: [Day], hours: Hours) -> Text {
@@ -71,7 +82,7 @@ pub fn through_old_writer(preamble: [Line], original: [Day], hours: Hours) -> Te
     are_alike(days.read(diary.parse(result).pages, hours), original)
   }
 
-  var text = copied(preamble)
+  var text = comments_and_blanks(preamble)
   for day in original { text.add(rewrite_day(day)) }
   if not means_the_same(text, original, hours) { fail ChangedMeaning {} }
   text
