@@ -33,3 +33,7 @@ test "terms that can't be applied are refused" {
   expect refusal(header + "a,6,up,\na,6,up,") == "a is listed twice"
   expect refusal(header + "{each("break", "a b", "")},6,up,").contains("one word")
 }
+
+test "a line break in a name's cell doesn't hide that the client is listed twice" {
+  expect refusal(header + "a,15,up,\n\"a\n\",6,down,").contains("one word")
+}
