@@ -37,3 +37,15 @@ test "terms that can't be applied are refused" {
 test "a line break in a name's cell doesn't hide that the client is listed twice" {
   expect refusal(header + "a,15,up,\n\"a\n\",6,down,").contains("one word")
 }
+
+test "a diary can name every client who has terms" {
+  pieces: List<Text> = ["", "a", "break", "#", " ", "\t", "\n", "\r", "\u{c}", "\u{a0}", "\u{2028}"]
+  for first in pieces {
+    for second in pieces {
+      agreed = parse(header + "\"{first}{second}\",6,up,") catch _ { continue }
+      client = agreed.keys()[0]
+      entries = diary.parse("2027-01-04\n9 + {client}").pages[0].entries
+      expect entries.map(entry => entry.mark) == [:start(diary.Task { party: :client(client) })]
+    }
+  }
+}
