@@ -56,12 +56,16 @@ pub fn Party.name(self) -> Str {
   }
 }
 
-// An editor may show it as several lines, so a note or a comment could hide a mark.
-fn Line.has_line_break(self) -> Bool {
-  @text.trim().chars.any(c => c is '\r' | '\u{b}' | '\u{c}' | '\u{85}' | '\u{2028}' | '\u{2029}')
+pub fn is_client_name(name: Str) -> Bool {
+  name.words().list() == [name] and not has_line_break(name) and name != break_name
 }
 
-pub fn Line.is_comment(self) -> Bool { @text.trim().starts_with("#") and not @has_line_break() }
+// An editor may show it as several lines, so a note or a comment could hide a mark.
+fn has_line_break(text: Str) -> Bool {
+  text.trim().chars.any(c => c is '\r' | '\u{b}' | '\u{c}' | '\u{85}' | '\u{2028}' | '\u{2029}')
+}
+
+pub fn Line.is_comment(self) -> Bool { @text.trim().starts_with("#") and not has_line_break(@text) }
 
 fn Line.is_ignored(self) -> Bool { @text.is_blank() or @is_comment() }
 
@@ -82,7 +86,7 @@ pub fn parse(text: Str) -> Diary {
       page.add(line)
     } else if line.is_ignored() {
       diary.preamble.push(line)
-    } else if line.has_line_break() {
+    } else if has_line_break(line.text) {
       fail BadLine { line: line.number, flaw: :not_one_line }
     } else {
       fail NoDate { line: line.number }
@@ -104,7 +108,7 @@ fn Page.add(edit self, line: Line) {
 }
 
 fn parse_entry(line: Line) -> Entry {
-  if line.has_line_break() { fail Flaw.not_one_line }
+  if has_line_break(line.text) { fail Flaw.not_one_line }
   words = line.text.words().list()
   time = clock.parse_time(words[0]) else fail Flaw.not_a_time
   Entry { line: line.number, time, mark: parse_mark(words[1..]) }

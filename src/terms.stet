@@ -67,7 +67,7 @@ pub fn parse(text: Str) -> Map<Text, Terms> {
   var by_client = Map<Text, Terms>()
   for row in rows {
     name = row.client
-    if name.words().count() != 1 or name == diary.break_name {
+    if not diary.is_client_name(name) {
       fail BadTerms { message: "a client's name is one word other than break, and not \"{name}\"" }
     }
 
