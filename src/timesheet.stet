@@ -136,13 +136,24 @@ fn review_section(days: [DayBill]) -> Text? {
   section
 }
 
+fn in_date_order(days: [DayBill]) -> List<DayBill> {
+  claim every day: DayBill { result.count(it => it == day) == days.count(it => it == day) }
+
+  days.sorted_by(day => day.page.date)
+}
+
 pub fn text(days: [DayBill], terms: Map<Text, Terms>) -> Text {
   // Each day that isn't billed is shown for review.
   claim every day in days {
     if review_of(day) is some(shown) { result.contains(shown) }
   }
 
-  by_date = days.sorted_by(day => day.page.date)
+  // Each client's sheet is in the text, and is made from just these days, each taken once.
+  claim every client, sheet in gather(in_date_order(days)) {
+    result.contains(sheet.text(client, terms[client]))
+  }
+
+  by_date = in_date_order(days)
   sheets = gather(by_date)
   balances = by_date.filter_map(day => balance_row(day))
 
