@@ -7,7 +7,7 @@ Build it with `stet build`, which needs Python 3.11 and a C compiler. Keep tmp/m
     tmp/main compare example/diary.txt                   # where the old reader differs
     tmp/main rewrite example/diary.txt --hours 7-19      # the diary, from the old writer
 
-No command changes a file. The exit code is 0 if all is well, 1 if a day is held for review or the readers differ, 2 for arguments or files that can't be used, and 3 if the Python code or the output failed.
+No command changes a file. The exit code is 0 if all is well, 1 if a day is held for review or the readers differ, 2 for arguments or files that can't be used, and 3 if the Python code or the output failed. Stet's runtime sets three more: 141, with no message, if a pipe is closed early, as by `| head`; 101 if Python's process dies; and 2 if main.foreign is missing, even for `bill`.
 
 ## The shorthand
 A date such as `2027-01-04`, alone on its line, begins a day. Each later line is a time and a mark, apart from blank lines and comments, which begin with `#`.

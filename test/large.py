@@ -3,6 +3,7 @@
 import datetime
 import os
 import pathlib
+import signal
 import subprocess
 
 DAY = """9 + c{0} plan
@@ -44,3 +45,9 @@ check([busy_day + "24:00 .\n"] * 31, 31 * 1440)
 
 # One day whose interruptions are 100,000 deep, and each corrected.
 check(["9a + c0\n" + "5p > c1\n5p ~ 479 c2\n" * 100_000 + "5p < c0\n6p .\n"], 540)
+
+# Nobody reads the output, as after `| head`. A shell shows this signal as 141.
+read_end, write_end = os.pipe()
+os.close(read_end)
+unread = subprocess.run([os.environ["PROGRAM"], "bill", "diary", "terms"], stdout=write_end, stderr=subprocess.PIPE)
+assert (unread.returncode, unread.stderr) == (-signal.SIGPIPE, b""), unread
