@@ -5,7 +5,11 @@ SPEC.md is a brief, and no real diary came with it. These are the choices that t
 
 - **Are these the consultant's marks?** The shorthand in README.md was made up for this program, and so were the rounding terms: a step, a direction and a daily minimum.
 - **May we assume office hours?** By default, no. `9` to `11` could be the morning, the evening or fourteen hours, so that day is left for review. `--hours` lets the consultant say when a time without am or pm can be.
-- **Do "the last twenty minutes" include a break?** Yes. They are minutes on the clock, whatever they were first logged as, so a correction that reaches back over lunch bills that part of lunch.
+- **Do "the last twenty minutes" include a break?** Yes. They are minutes on the clock, whatever they were first logged as, so a correction that reaches back over lunch bills that part of lunch. Likewise `5 .` and then `6 ~ 20 bolt` bills 5:40 to 6, and takes nothing from the work that ended at 5. The alternative is to count only worked minutes.
+- **Should a very long stretch be held?** It isn't. In `9 + acme`, `10:30 > bolt`, `10:15 <`, `11 .`, the slip leaves 10:15pm as the only reading, so bolt has 11:45 of work with no warning, and `rewrite` makes that exact. `--hours 7-19` holds that day. The alternatives are default hours, or a longest stretch between times that have no am or pm.
+- **Does work ever run past midnight?** We assume that it's never written that way, so `10` to `2` is billed as 10am to 2pm. If it could be 10pm to 2am, every day with no am or pm would have two readings.
+- **May `rewrite` drop a note?** It drops that of a task with no minutes left, and doesn't keep which minutes were corrected. So keep the original diary. The alternative is to keep the old marks as comments.
+- **Should `compare` tidy the diary for the old reader?** It doesn't, so a line of no-break spaces before the first date leaves nothing compared. Emptying such lines first would hide that the old reader refuses the real file.
 - **Who wins when the two readers disagree?** The new one, since it takes over. A difference is reported, and doesn't stop the day from being billed.
 
 ## Rules that must always hold
@@ -19,10 +23,9 @@ SPEC.md is a brief, and no real diary came with it. These are the choices that t
 
 ## Other rules that a user would notice
 - A day ends at midnight. Work that runs past it stops at `24:00`, and starts again at `0:00` under the next date.
-- A bare `12` may be noon or either midnight, and `12a` may be either midnight.
+- A bare `12` may be noon or either midnight, and `12a` may be either midnight. Where that holds a day, `0:00` or `24:00` settles it, though the message says to add am or pm.
 - `--hours` includes both its ends, and doesn't limit an exact time.
 - Only the order of the times and `--hours` rule a reading out. A correction that is too long for one reading doesn't pick another.
-- A day's only reading is billed however long it is. So a time that was written out of order may be read as the evening, unless `--hours` rules that out.
 - Where corrections overlap, the later one wins. One that reaches back before the day's first mark holds the day.
 - A correction after a stop counts back from its own time, and the day's span runs until then.
 - A stop doesn't need interrupted work to be resumed first.
@@ -31,9 +34,10 @@ SPEC.md is a brief, and no real diary came with it. These are the choices that t
 - A line of only no-break or other Unicode spaces is blank. The old reader refuses it, so `compare` reports that day, or exits with 3 if the line is before the first date. `rewrite` empties each blank line outside a held day, so the old reader can read the result.
 - A line ends in LF or CR LF. One with another kind of line break in it, such as a lone CR or U+2028, is a bad line, even if it begins with `#`. A CR or a form feed at either end of a line is only white space.
 - Anything but comments before the first date stops the run.
-- A client's name is one word, and its case matters.
+- A client's name is one word, and its case matters. Terms for a name that no diary line could hold stop the run.
+- A client with no terms is reported at the line that began their first stretch, which may be a correction or a resume that doesn't name them.
 - `nearest` rounds a tie up. The minimum needn't be a multiple of the step, and isn't due if all of a client's time was corrected away.
 - Timesheets are in order of client, and then of date.
 - `compare` joins neighboring intervals that have the same client and note. A held day never counts as agreeing, and shows what the old reader made of it.
 - `compare` and `rewrite` read no terms, so a client with no terms holds a day only in `bill`.
-- `rewrite` writes a settled day as plain starts with exact times, followed by its comments. A task that ended up with no minutes is dropped, with its note. A held day is copied as it is, and named on standard error.
+- `rewrite` writes a settled day as plain starts with exact times, followed by its comments. A task that ended up with no minutes is dropped, with its note. Every line ends in LF. Otherwise a held day is copied as it is, and named on standard error.

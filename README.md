@@ -37,21 +37,21 @@ A CSV file has a row for each client. `step` is in minutes, `rounding` is `up`, 
 - No minute of a day belongs to two clients, and a date that's written twice isn't billed.
 - Each minute goes to the last correction that names it, or else to the task that the marks left in hand. So a client gets time only on a day whose lines name them. src/marks.stet says what each mark means.
 - Worked time plus breaks equals the span from the day's first mark to its last.
-- Each stretch of time names a line that began it and a line that ended it.
+- Each stretch of time names a line that began it, and a line that has the time of its end or reaches back to then. Which one, if several do, is only tested.
 - A billed day has one charge for each client who has time in it. That charge is the number of minutes that are theirs, rounded once by their terms, and then raised to their minimum.
 - A day is billed only if its times have exactly one reading. One with more is held for that reason, unless it has a repeated date or a bad line too, and the two readings that are kept for review are its earliest and its latest.
 - A day is always billed if its date is written once, its lines are shorthand, it has one reading, its marks make sense and end all its work, and each client with time in it has terms.
 - A client's timesheet holds each day that they're charged for, once, with just their own stretches. Its totals are the sums of those days, and aren't rounded again.
-- Each day that isn't billed is named, by its date, in the text that `bill` makes.
+- The text that `bill` makes has each of those timesheets, and names each day that isn't billed by its date.
 
-Those proofs begin after the diary, the terms and `--hours` are parsed. Apart from the last, they stop before anything is turned into text.
+Those proofs begin after the diary, the terms and `--hours` are parsed. Apart from the last, they stop before anything is turned into text. That each command passes on what it read, and prints what it gets back, is only tested.
 
 **Proved of `compare`,** whatever the old reader answers:
 - It finds that the readers agree on a diary only if both read every day, and gave each minute the same client and note.
-- Given both readers' intervals for a day, it picks out just those that one of them lacks. Printing them under the right day is only tested, and so is that equal days count as agreeing.
+- Given both readers' intervals for a day, it picks out just those that one of them lacks. Printing them under the right day, with the right lines, is only tested, and so is that equal days count as agreeing.
 
 **Checked on every run:** a rewritten diary is read back, by the same reader and with the same `--hours`, and is printed only if it passes a check. It's proved that one which passes has the same dates, holds the same days, and gives each minute of the others the same client and note. That the old writer's work does pass is only tested, and so is that comments and held days are copied.
 
-**Only tested:** parsing; the wording, numbers and order of all that's printed, including the table of billed days; which line and mistake a held day is blamed on; the exit codes; that no input causes a panic; and the Python code.
+**Only tested:** parsing; the wording, numbers and order of all that's printed, including the table of billed days; which line and mistake a held day is blamed on; the exit codes, of which 101 and the one for a missing main.foreign were only tried by hand; that no input causes a panic; and the Python code.
 
 The tests draw diaries of several days, with notes, comments, every kind of time, mistakes, `--hours` and varied terms (src/drawn.tests). They compare each command's whole output and exit code with a slow model's (src/slow_reader.tests and src/printed.tests), apart from the widths of columns, which rest on examples. The scripts in test/ run fifty years of diary through each command.
