@@ -3,14 +3,7 @@
 ## Open questions about the spec
 SPEC.md is a brief, and no real diary came with it. These are the choices that the owner should confirm.
 
-- **Are these the consultant's marks?** The shorthand in README.md was made up for this program, and so were the rounding terms: a step, a direction and a daily minimum.
-- **May we assume office hours?** By default, no. `9` to `11` could be the morning, the evening or fourteen hours, so that day is left for review. `--hours` lets the consultant say when a time without am or pm can be.
-- **Do "the last twenty minutes" include a break?** Yes. They are minutes on the clock, whatever they were first logged as, so a correction that reaches back over lunch bills that part of lunch. Likewise `5 .` and then `6 ~ 20 bolt` bills 5:40 to 6, and takes nothing from the work that ended at 5. The alternative is to count only worked minutes.
 - **Should a very long stretch be held?** It isn't. In `9 + acme`, `10:30 > bolt`, `10:15 <`, `11 .`, the slip leaves 10:15pm as the only reading, so bolt has 11:45 of work with no warning, and `rewrite` makes that exact. `--hours 7-19` holds that day. The alternatives are default hours, or a longest stretch between times that have no am or pm.
-- **Does work ever run past midnight?** We assume that it's never written that way, so `10` to `2` is billed as 10am to 2pm. If it could be 10pm to 2am, every day with no am or pm would have two readings.
-- **May `rewrite` drop a note?** It drops that of a task with no minutes left, and doesn't keep which minutes were corrected. So keep the original diary. The alternative is to keep the old marks as comments.
-- **Should `compare` tidy the diary for the old reader?** It doesn't, so a line of no-break spaces before the first date leaves nothing compared. Emptying such lines first would hide that the old reader refuses the real file.
-- **Who wins when the two readers disagree?** The new one, since it takes over. A difference is reported, and doesn't stop the day from being billed.
 
 ## Rules that must always hold
 1. No minute belongs to two clients.
@@ -22,12 +15,15 @@ SPEC.md is a brief, and no real diary came with it. These are the choices that t
 7. Rewriting a diary never changes whose minute is whose.
 
 ## Other rules that a user would notice
-- A day ends at midnight. Work that runs past it stops at `24:00`, and starts again at `0:00` under the next date.
+- The marks and the rounding terms are those in README.md.
+- No office hours are assumed. Without `--hours`, `9` to `11` could be the morning, the evening or fourteen hours, so that day is held.
+- A day ends at midnight, so `10` to `2` is 10am to 2pm. Work that runs past midnight stops at `24:00`, and starts again at `0:00` under the next date.
 - A bare `12` may be noon or either midnight, and `12a` may be either midnight. Where that holds a day, `0:00` or `24:00` settles it, though the message says to add am or pm.
 - `--hours` includes both its ends, and doesn't limit an exact time.
 - Only the order of the times and `--hours` rule a reading out. A correction that is too long for one reading doesn't pick another.
+- A correction counts minutes on the clock, whatever they were first logged as, so one that reaches back over lunch bills that part of lunch.
 - Where corrections overlap, the later one wins. One that reaches back before the day's first mark holds the day.
-- A correction after a stop counts back from its own time, and the day's span runs until then.
+- A correction after a stop counts back from its own time, and the day's span runs until then. `5 .` and then `6 ~ 20 bolt` bills 5:40 to 6, and takes nothing from the work that ended at 5.
 - A stop doesn't need interrupted work to be resumed first.
 - A date with no marks is an empty day. A mistyped date is a bad line of the day above, so both are held.
 - A day with several faults is held for the first of these: a repeated date, a bad line, its readings, a bad mark, a client with no terms.
@@ -38,6 +34,8 @@ SPEC.md is a brief, and no real diary came with it. These are the choices that t
 - A client with no terms is reported at the line that began their first stretch, which may be a correction or a resume that doesn't name them.
 - `nearest` rounds a tie up. The minimum needn't be a multiple of the step, and isn't due if all of a client's time was corrected away.
 - Timesheets are in order of client, and then of date.
+- Where the two readers disagree, the new one wins. `compare` reports the difference, which doesn't stop the day from being billed.
+- `compare` gives the old reader the diary as it is, with no tidying.
 - `compare` joins neighboring intervals that have the same client and note. A held day never counts as agreeing, and shows what the old reader made of it.
 - `compare` and `rewrite` read no terms, so a client with no terms holds a day only in `bill`.
-- `rewrite` writes a settled day as plain starts with exact times, followed by its comments. A task that ended up with no minutes is dropped, with its note. Every line ends in LF. Otherwise a held day is copied as it is, and named on standard error.
+- `rewrite` writes a settled day as plain starts with exact times, followed by its comments. A task that ended up with no minutes is dropped, with its note, and nothing shows which minutes were corrected. Every line ends in LF. Otherwise a held day is copied as it is, and named on standard error.
