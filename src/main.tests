@@ -146,3 +146,90 @@ test "a line of no-break spaces is rewritten as one that the old reader skips to
       == CommandResult { stdout: "The readers agree on 1 of 1 day.\n" }
   })
 }
+
+const slipped_day = "2027-01-04\n9 + acme\n10:30 > bolt\n10:15 <\n11 .\n"
+const over_ten_hours = "over 10 hours after the time before, so check both and add am or pm"
+
+fn for_review(days: Str) -> CommandResult {
+  CommandResult { exit_code: 1, stdout: "For review, and not billed\n{days}\n" }
+}
+
+test "a time that's a little out of order isn't billed as twelve hours" with scenarios {
+  with_tool(() => {
+    write_file("diary", slipped_day)
+    expect run_command("bill diary terms") == for_review("""
+      2027-01-04 (line 1): line 4: {over_ten_hours}
+        line 2  9 + acme  [09:00]
+        line 3  10:30 > bolt  [10:30]
+        line 4  10:15 <  [22:15]
+        line 5  11 .  [23:00]
+      """)
+  })
+}
+
+test "a break of over ten hours holds its day, even within office hours" with scenarios {
+  with_tool(() => {
+    write_file("diary", "2027-01-04\n7a + acme\n8a .\n6:01 + bolt\n6:30 <\n7 .\n")
+    expect run_command("bill diary terms --hours 7-19") == for_review("""
+      2027-01-04 (line 1): line 4: {over_ten_hours}
+        line 2  7a + acme  [07:00]
+        line 3  8a .  [08:00]
+        line 4  6:01 + bolt  [18:01]
+        line 5  6:30 <  [18:30]
+        line 6  7 .  [19:00]
+      """)
+  })
+}
+
+test "just ten hours are billed, and so are more between exact times" with scenarios {
+  with_tool(() => {
+    write_file(
+      "diary",
+      "2027-01-04\n9 + acme\n5 .\n2027-01-05\n8 + acme\n6 .\n2027-01-06\n7a + acme\n19:00 .\n",
+    )
+
+    result = run_command("bill diary terms")
+    expect result.exit_code == 0
+    expect result.stdout == """
+      Timesheet for acme, rounded up to 15 minutes
+      2027-01-04  09:00-17:00   8:00  lines 2-3
+      2027-01-04  worked        8:00  billed 8:00
+      2027-01-05  08:00-18:00  10:00  lines 5-6
+      2027-01-05  worked       10:00  billed 10:00
+      2027-01-06  07:00-19:00  12:00  lines 8-9
+      2027-01-06  worked       12:00  billed 12:00
+      Total       worked       30:00  billed 30:00
+
+      Billed days  worked  breaks   span
+      2027-01-04     8:00    0:00   8:00
+      2027-01-05    10:00    0:00  10:00
+      2027-01-06    12:00    0:00  12:00
+
+      """
+  })
+}
+
+test "rewrite doesn't make a slip exact" with scenarios {
+  with_tool(() => {
+    write_file("diary", "{slipped_day}2027-01-05\n9 + acme\n5 .\n")
+    expect run_command("rewrite diary") == CommandResult {
+      exit_code: 1,
+      stdout: "{slipped_day}2027-01-05\n9a + acme\n5p .\n",
+      stderr: "timesheet: 2027-01-04 (line 1) is left as it was: line 4: {over_ten_hours}\n",
+    }
+  })
+}
+
+test "compare doesn't count a day with a long gap as agreeing" with scenarios {
+  with_tool(() => {
+    write_file("diary", "2027-01-04\n9 + acme\n8p .\n")
+    result = run_command("compare diary")
+    expect result.exit_code == 1
+    expect result.stdout == """
+      2027-01-04 (line 1): held for review: line 3: {over_ten_hours}
+        old  09:00-20:00  acme
+      The readers agree on 0 of 1 day.
+
+      """
+  })
+}
