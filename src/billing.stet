@@ -1,5 +1,5 @@
 // Turns each settled day into one charge for each client.
-import ./clock { Hours, Minute }
+import ./clock { Hours, Minute, Written, any_hour, can_mean }
 import ./days { Day, Doubt, is_certain, is_doubtful, is_repeated, times_of }
 import ./diary { Page }
 import ./marks
@@ -80,6 +80,17 @@ spec fn has_two_readings(page: Page, hours: Hours) -> Bool {
   }
 }
 
+// The time could be less than two hours before the one above it, and one of the two is bare.
+spec fn seems_to_step_back(times: [Written], at: Int) -> Bool {
+  0 < at < times.size
+    and (times[at - 1] is :bare(_) or times[at] is :bare(_))
+    and any above: Minute, below: Minute {
+      can_mean(times[at - 1], any_hour, above)
+        and can_mean(times[at], any_hour, below)
+        and 0 < above - below < 120
+    }
+}
+
 // It has one reading, its marks make sense, and each client who is left with a minute has terms.
 spec fn is_billable(page: Page, hours: Hours, terms: Map<Text, Terms>) -> Bool {
   any minutes: [Minute] {
@@ -127,6 +138,13 @@ pub fn bill(pages: [Page], hours: Hours, terms: Map<Text, Terms>) -> List<DayBil
   claim every day in result {
     if has_two_readings(day.page, hours) {
       day.status is :held(:two_readings(_, _) | :repeated_date | :bad_lines)
+    }
+  }
+
+  // No client pays for half a day because a time was written a little out of order.
+  claim every day in result {
+    if any at in 0..day.page.entries.size { seems_to_step_back(times_of(day.page), at) } {
+      day.status is not :billed(_, _)
     }
   }
 

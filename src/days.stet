@@ -3,7 +3,7 @@ import time
 import ./clock { Hours, Minute, Written }
 import ./diary { Page }
 import ./marks
-import ./readings { are_extremes, is_only_reading, is_reading }
+import ./readings { are_extremes, has_long_gap, is_only_reading, is_reading }
 import ./timeline { Timeline }
 import ./untangle { BadMark }
 
@@ -25,11 +25,12 @@ pub spec fn is_repeated(pages: [Page], at: Int) -> Bool {
   0 <= at < pages.size and any other, page in pages { other != at and page.date == pages[at].date }
 }
 
-// Every line was understood, the times have just one reading, the marks make sense, and the
-// timeline is what they say.
+// Every line was understood, the times have just one reading, which has no long gap, the marks make
+// sense, and the timeline is what they say.
 pub spec fn is_certain(page: Page, hours: Hours, timeline: Timeline) -> Bool {
   page.bad_lines.is_empty() and any minutes: [Minute] {
     is_only_reading(times_of(page), hours, minutes)
+      and not has_long_gap(times_of(page), minutes)
       and marks.is_sound(page.entries, minutes)
       and marks.lead_to(page.entries, minutes, timeline)
   }

@@ -74,7 +74,8 @@ const bad_lines: List<(Text, Text)> = [
   ("3 ~ 0 bolt", "expected a number of minutes from 1 to 1440 after ~"),
 ]
 
-type Author { rng: Rng, drawn: Drawn = Drawn {}, line_count: Int = 0 }
+// On a careful day, no time is bare.
+type Author { rng: Rng, drawn: Drawn = Drawn {}, line_count: Int = 0, is_careful: Bool = false }
 
 fn Author.pick<T: Copy>(edit self, choices: [T]) -> T { choices[@rng.below(choices.size)] }
 
@@ -97,7 +98,7 @@ fn Author.spell(edit self, minute: Int) -> Time {
     return Time { word: on_24_hour_clock(minute).trim_suffix(zeros), could_be: [minute] }
   }
 
-  if style == 1 {
+  if style == 1 or @is_careful {
     half = @pick(if 720 <= minute < 1440 { ["p", "pm", "PM"] } else { ["a", "am", "A"] })
     return Time {
       word: face + half,
@@ -173,18 +174,25 @@ fn Author.add_other_lines(edit self, edit day: Day) {
   }
 }
 
+// The minutes until the next mark. A few are slips, and a few are around ten hours or more.
+fn Author.gap(edit self) -> Int {
+  if @rng.chance(0.02) { return -45 }
+  if @rng.chance(0.04) { return @pick([600, 601, @rng.between(540, 900)]) }
+  @pick([0, 1, 20, 30, 60, 60, @rng.below(240)])
+}
+
 fn Author.add_day(edit self, date: Str) {
   var day = Day { heading: @write(date) }
   @add_other_lines(edit day)
 
+  @is_careful = @rng.chance(0.15)
   start = @pick([0, 360, 420, 540, 540, 720, 1140, @rng.below(1441)])
   var now = start, open = List<Job>()
   for _ in 0..@rng.below(12) {
     action = @choose(open, now - start)
     open = action.leaves_open(open) else open
     @add_mark(edit day, now, action)
-    gap = if @rng.chance(0.02) { -45 } else { @pick([0, 1, 20, 30, 60, 60, @rng.below(240)]) }
-    now = (now + gap).clamp(0, 1440)
+    now = (now + @gap()).clamp(0, 1440)
   }
 
   if open.size > 0 and @rng.chance(0.95) { @add_mark(edit day, now, :stop) }

@@ -35,6 +35,17 @@ pub spec fn are_extremes(times: [Written], hours: Hours, first: [Minute], last: 
     }
 }
 
+// The time is over ten hours after the one before, and at least one of the two is bare.
+pub spec fn ends_long_gap(times: [Written], minutes: [Minute], at: Int) -> Bool {
+  0 < at < min(times.size, minutes.size)
+    and minutes[at] - minutes[at - 1] > 600
+    and (times[at - 1] is :bare(_) or times[at] is :bare(_))
+}
+
+pub spec fn has_long_gap(times: [Written], minutes: [Minute]) -> Bool {
+  any at in 0..times.size { ends_long_gap(times, minutes, at) }
+}
+
 pub fn find(times: [Written], hours: Hours) -> Readings {
   claim match result {
     :impossible(_) => every minutes: [Minute] { not is_reading(times, hours, minutes) }

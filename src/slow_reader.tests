@@ -98,7 +98,16 @@ pub fn read(diary: Drawn, day: Day) -> Worked {
     fail Held { reason: "it has more than one reading, so add am or pm", readings }
   }
 
-  follow(day.marks, readings[0])
+  times = readings[0]
+  for at in 1..times.size {
+    pair = day.marks[at - 1..at + 1]
+    if times[at] > times[at - 1] + 10 * 60 and pair.any(mark => mark.time.is_bare) {
+      reason = "over 10 hours after the time before, so check both and add am or pm"
+      fail Held { ..held_at(pair[1], reason), readings }
+    }
+  }
+
+  follow(day.marks, times)
 }
 
 // Reads a day as the old reader does. It starts from 7am if it can, and takes each later time as
@@ -148,6 +157,7 @@ test "the drawn days have every reason to be held, and many are settled" {
     "shorthand",
     "no allowed reading",
     "more than one reading",
+    "over 10 hours",
     "to interrupt",
     "to resume",
     "to stop",
