@@ -1,9 +1,7 @@
 # Notes
 
 ## Open questions about the spec
-SPEC.md is a brief, and no real diary came with it. These are the choices that the owner should confirm.
-
-- **Should a very long stretch be held?** It isn't. In `9 + acme`, `10:30 > bolt`, `10:15 <`, `11 .`, the slip leaves 10:15pm as the only reading, so bolt has 11:45 of work with no warning, and `rewrite` makes that exact. `--hours 7-19` holds that day. The alternatives are default hours, or a longest stretch between times that have no am or pm.
+None.
 
 ## Rules that must always hold
 1. No minute belongs to two clients.
@@ -13,6 +11,7 @@ SPEC.md is a brief, and no real diary came with it. These are the choices that t
 5. A correction moves just the minutes that it names.
 6. Every billed stretch of time names the diary lines that it came from.
 7. Rewriting a diary never changes whose minute is whose.
+8. No day is billed with more than 10 hours between neighboring marks, unless neither of their times is bare.
 
 ## Other rules that a user would notice
 - The marks and the rounding terms are those in README.md.
@@ -20,13 +19,14 @@ SPEC.md is a brief, and no real diary came with it. These are the choices that t
 - A day ends at midnight, so `10` to `2` is 10am to 2pm. Work that runs past midnight stops at `24:00`, and starts again at `0:00` under the next date.
 - A bare `12` may be noon or either midnight, and `12a` may be either midnight. Where that holds a day, `0:00` or `24:00` settles it, though the message says to add am or pm.
 - `--hours` includes both its ends, and doesn't limit an exact time.
-- Only the order of the times and `--hours` rule a reading out. A correction that is too long for one reading doesn't pick another.
+- Only the order of the times and `--hours` rule a reading out. A correction that is too long for one reading doesn't pick another, and nor does a gap of over 10 hours.
 - A correction counts minutes on the clock, whatever they were first logged as, so one that reaches back over lunch bills that part of lunch.
 - Where corrections overlap, the later one wins. One that reaches back before the day's first mark holds the day.
 - A correction after a stop counts back from its own time, and the day's span runs until then. `5 .` and then `6 ~ 20 bolt` bills 5:40 to 6, and takes nothing from the work that ended at 5.
 - A stop doesn't need interrupted work to be resumed first.
 - A date with no marks is an empty day. A mistyped date is a bad line of the day above, so both are held.
-- A day with several faults is held for the first of these: a repeated date, a bad line, its readings, a bad mark, a client with no terms.
+- A day with several faults is held for the first of these: a repeated date, a bad line, its readings, a gap of over 10 hours, a bad mark, a client with no terms.
+- A day that's held for a gap of over 10 hours is reported at the later line of the first such pair of marks.
 - A line of only no-break or other Unicode spaces is blank. The old reader refuses it, so `compare` reports that day, or exits with 3 if the line is before the first date. `rewrite` empties each blank line outside a held day, so the old reader can read the result.
 - A line ends in LF or CR LF. One with another kind of line break in it, such as a lone CR or U+2028, is a bad line, even if it begins with `#`. A CR or a form feed at either end of a line is only white space.
 - Anything but comments before the first date stops the run.

@@ -25,6 +25,10 @@ Write `break` in place of a client for time that nobody pays for, as in `12 > br
 
 `9` or `2:30` may be morning or afternoon. `9a`, `2:30pm`, `09:00` and `14:30` are exact. A day's times never go backward, which settles `9` … `5`, but not `9` … `11`. A day with more than one reading is left unbilled, and shown with its earliest and latest readings. To settle it, add am or pm, or say when such times can be, as with `--hours 7-19`. A day is also held if it has no reading, a line or a mark that makes no sense, no final stop, a repeated date or a client with no terms.
 
+A time is *bare* if it has no am or pm and isn't a 24-hour time, as `9`, `10:15` and `12` are. One that's a little out of order can look like the evening: after `9` and `10:30`, `10:15` can only be 22:15. So a day is held if, in its one reading, two neighboring marks are more than 10 hours apart and either of their times is bare. That goes for work and breaks alike, with or without `--hours`. `bill` shows each time as it was read. Check both times, and if they're right, add am or pm.
+
+That rule has a limit. A time that's out of order by two hours or more can still pass as a long day, as `8:30` in place of that `10:15` would. And `12a` isn't bare, so `12:30a` followed by `12a` is billed as 23:30.
+
 ## Terms
 A CSV file has a row for each client. `step` is in minutes, `rounding` is `up`, `down` or `nearest`, and `minimum` is the fewest minutes to bill on a day with any work, or empty.
 
@@ -40,7 +44,8 @@ A CSV file has a row for each client. `step` is in minutes, `rounding` is `up`, 
 - Each stretch of time names a line that began it, and a line that has the time of its end or reaches back to then. Which one, if several do, is only tested.
 - A billed day has one charge for each client who has time in it. That charge is the number of minutes that are theirs, rounded once by their terms, and then raised to their minimum.
 - A day is billed only if its times have exactly one reading. One with more is held for that reason, unless it has a repeated date or a bad line too, and the two readings that are kept for review are its earliest and its latest.
-- A day is always billed if its date is written once, its lines are shorthand, it has one reading, its marks make sense and end all its work, and each client with time in it has terms.
+- No day is billed with more than 10 hours between neighboring marks if either of their times is bare. So none is billed where a time seems to go back by less than two hours from the one above it, and either is bare. A day that's held for a long gap does have one, in its only reading.
+- A day is always billed if its date is written once, its lines are shorthand, it has one reading and no such gap, its marks make sense and end all its work, and each client with time in it has terms.
 - A client's timesheet holds each day that they're charged for, once, with just their own stretches. Its totals are the sums of those days, and aren't rounded again.
 - The text that `bill` makes has each of those timesheets, and names each day that isn't billed by its date.
 

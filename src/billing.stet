@@ -3,7 +3,7 @@ import ./clock { Hours, Minute, Written, any_hour, can_mean }
 import ./days { Day, Doubt, is_certain, is_doubtful, is_repeated, times_of }
 import ./diary { Page }
 import ./marks
-import ./readings { is_only_reading, is_reading }
+import ./readings { has_long_gap, is_only_reading, is_reading }
 import ./terms { Terms }
 import ./timeline { Timeline }
 
@@ -91,10 +91,12 @@ spec fn seems_to_step_back(times: [Written], at: Int) -> Bool {
     }
 }
 
-// It has one reading, its marks make sense, and each client who is left with a minute has terms.
+// It has one reading, which has no long gap, its marks make sense, and each client who is left with
+// a minute has terms.
 spec fn is_billable(page: Page, hours: Hours, terms: Map<Text, Terms>) -> Bool {
   any minutes: [Minute] {
     is_only_reading(times_of(page), hours, minutes)
+      and not has_long_gap(times_of(page), minutes)
       and marks.is_sound(page.entries, minutes)
       and every minute: Int {
         if marks.owner(page.entries, minutes, page.entries.size, minute) is some(task)

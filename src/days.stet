@@ -12,6 +12,7 @@ pub type Doubt =
   | bad_lines
   | no_reading(line: Int)
   | two_readings(earliest: List<Minute>, latest: List<Minute>)
+  | long_gap(line: Int, reading: List<Minute>)
   | bad_mark(BadMark)
 
 pub type Outcome = settled(Timeline) | held(Doubt)
@@ -44,8 +45,11 @@ pub spec fn is_doubtful(page: Page, hours: Hours, doubt: Doubt, has_twin: Bool) 
     :bad_lines => not page.bad_lines.is_empty()
     :no_reading(_) => every minutes: [Minute] { not is_reading(times, hours, minutes) }
     :two_readings(earliest, latest) => are_extremes(times, hours, earliest, latest)
+    :long_gap(_, minutes) => is_only_reading(times, hours, minutes) and has_long_gap(times, minutes)
     :bad_mark(_) => any minutes: [Minute] {
-      is_only_reading(times, hours, minutes) and not marks.is_sound(page.entries, minutes)
+      is_only_reading(times, hours, minutes)
+        and not has_long_gap(times, minutes)
+        and not marks.is_sound(page.entries, minutes)
     }
   }
 }
@@ -55,10 +59,13 @@ fn read_page(page: Page, hours: Hours) -> Outcome {
   claim if result is :held(doubt) { is_doubtful(page, hours, doubt, has_twin: false) }
 
   if not page.bad_lines.is_empty() { return :held(:bad_lines) }
-  match readings.find(written_times(page), hours) {
+  times = written_times(page)
+  match readings.find(times, hours) {
     :impossible(at) => :held(:no_reading(page.entries[at].line))
     :several(earliest, latest) => :held(:two_readings(earliest, latest))
     :one([]) => :settled(Timeline.new(0))
+    :one(minutes) if readings.find_long_gap(times, minutes) is some(at) =>
+      :held(:long_gap(page.entries[at].line, minutes))
     :one(minutes) =>
       :settled(untangle.follow(page.entries, minutes) catch e { return :held(:bad_mark(e)) })
   }

@@ -28,6 +28,33 @@ test "a correction that is too long doesn't turn two hours into fourteen" {
   expect outcome("9 + a; 10 ~ 90 b; 11 .") is :held(:two_readings(_, _))
 }
 
+test "a gap is long from ten hours and a minute, if either time is bare" {
+  expect outcome("{each("8", "8a")} + a; 6 .") is :settled(_)
+  expect outcome(each("8 + a; 6:01 .", "8a + a; 6:01 .", "8 + a; 18:01 ."))
+    == :held(:long_gap(3, [480, 1081]))
+
+  expect outcome("1p + a; 12 .") == :held(:long_gap(3, [780, 1440]))
+  expect outcome("{each("1p", "09:00")} + a; {each("12a", "24:00")} .") is :settled(_)
+}
+
+test "any mark ends a gap, but a comment or a blank line doesn't" {
+  expect outcome("7 + a; 12 ~ 5 b; 6 .") is :settled(_)
+  expect outcome("7 + a; # 12 + b;; 6 .") is :held(:long_gap(5, _))
+}
+
+test "the first long gap is named, even after a bad mark" {
+  expect outcome("0:00 <; 11 + a; 10p .") is :held(:long_gap(3, _))
+}
+
+test "a long gap doesn't rule a reading out" {
+  expect outcome("9a + a; 11 .") == :held(:two_readings([540, 660], [540, 1380]))
+}
+
+test "a time that's two hours out of order passes as a long day" {
+  expect outcome("9 + a; 10:30 > b; 8:31 <; 11 .") is :held(:long_gap(4, _))
+  expect outcome("9 + a; 10:30 > b; 8:30 <; 11 .") is :settled(day) and day.span() == 14 * 60
+}
+
 test "every page of a repeated date is held, and no other" {
   expect outcomes("2027-01-04; 9 + a; 5 .; 2027-01-05; 2027-01-04; 9 + b; 5 .")
     is [:held(:repeated_date), :settled(_), :held(:repeated_date)]

@@ -5,6 +5,10 @@
 // found: the day has one reading exactly when they are the same.
 import ./clock { Hours, Minute, Written, can_mean, midnight }
 
+// A bare time that's a little out of order has a reading nearly twelve hours later, so a longer gap
+// than this is likely to be a slip.
+pub const max_gap_hours = 10
+
 pub type Readings =
   | impossible(at: Size)  // the position of the first time that can't follow those before it
   | one(List<Minute>)
@@ -56,6 +60,22 @@ pub fn find(times: [Written], hours: Hours) -> Readings {
   first = earliest(times, hours) catch e { return :impossible(e.at) }
   last = latest(times, hours) else panic("times that have a reading have a latest one")
   if first == last { :one(first) } else { :several(first, last) }
+}
+
+// Returns the position of the time that ends the first long gap.
+pub fn find_long_gap(times: [Written], minutes: [Minute]) -> Size? {
+  require times.size == minutes.size
+  claim (result is not none) == has_long_gap(times, minutes)
+  claim if result is some(at) {
+    ends_long_gap(times, minutes, at) and every i in 0..at { not ends_long_gap(times, minutes, i) }
+  }
+
+  for at in 1..times.size {
+    is_either_bare = times[at - 1] is :bare(_) or times[at] is :bare(_)
+    if is_either_bare and minutes[at] - minutes[at - 1] > max_gap_hours * 60 { return at }
+  }
+
+  none
 }
 
 type OutOfOrder { at: Size }

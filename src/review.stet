@@ -4,6 +4,7 @@ import unicode
 import ./clock { Minute, time_text }
 import ./days { Doubt }
 import ./diary { Page }
+import ./readings { max_gap_hours }
 
 pub fn reason(doubt: Doubt) -> Text {
   match doubt {
@@ -11,6 +12,7 @@ pub fn reason(doubt: Doubt) -> Text {
     :bad_lines => "not every line is shorthand"
     :no_reading(line) => "line {line}: no allowed reading puts this time in order"
     :two_readings(_, _) => "it has more than one reading, so add am or pm"
+    :long_gap(line, _) => "line {line}: over {max_gap_hours} hours after the time before, so check both and add am or pm"
     :bad_mark(bad) => "line {bad.line}: {bad.mistake.message}"
   }
 }
@@ -28,6 +30,10 @@ pub fn explain(page: Page, doubt: Doubt) -> Text {
   for bad in page.bad_lines { remarks[bad.line] = bad.flaw.message }
   if doubt is :two_readings(earliest, latest) {
     for at, entry in page.entries { remarks[entry.line] = choice(earliest[at], latest[at]) }
+  }
+
+  if doubt is :long_gap(_, reading) {
+    for at, entry in page.entries { remarks[entry.line] = time_text(reading[at]) }
   }
 
   quote(page, reason(doubt), remarks)
