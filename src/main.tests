@@ -233,3 +233,16 @@ test "compare doesn't count a day with a long gap as agreeing" with scenarios {
       """
   })
 }
+
+test "a client with no terms is reported at the first mark that names them" with scenarios {
+  with_tool(() => {
+    write_file("diary", "2027-01-04\n9a + acme ask zed\n10 + zed\n10:30 ~ 30 acme\n11a .\n")
+    expect run_command("bill diary terms") == for_review("""
+      2027-01-04 (line 1): line 3: zed has no terms
+        line 2  9a + acme ask zed
+        line 3  10 + zed
+        line 4  10:30 ~ 30 acme
+        line 5  11a .
+      """)
+  })
+}
