@@ -136,6 +136,14 @@ pub fn bill(pages: [Page], hours: Hours, terms: Map<Text, Terms>) -> List<DayBil
     if day.status is :held(doubt) { is_doubtful(day.page, hours, doubt, is_repeated(pages, at)) }
   }
 
+  // The consultant is sent to where they first wrote the name that has no terms.
+  claim every day in result {
+    if day.status is :no_terms(missing) {
+      not terms.has(missing.client)
+        and marks.is_first_to_name(day.page.entries, missing.line, :client(missing.client))
+    }
+  }
+
   // A day with two readings is held for that reason, unless its date or its lines are wrong too.
   claim every day in result {
     if has_two_readings(day.page, hours) {

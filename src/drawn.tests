@@ -57,7 +57,7 @@ pub fn Drawn.hours_option(self) -> Text {
 }
 
 const clients: List<Text> = ["acme", "Acme", "bolt", "école"]
-const notes: List<Text> = ["", "", "", "plan", "room #4 > 3", "2027-01-04"]
+const notes: List<Text> = ["", "", "", "plan", "ask bolt", "room #4 > 3", "2027-01-04"]
 const asides: List<Text> = ["", "# called back", "#9 + bolt", "# 2027-01-05"]
 
 const dates: List<Text> = [

@@ -3,7 +3,7 @@
 //
 // `minutes` has the settled time of each entry, and `count` is how many entries have been read.
 import ./clock { Minute }
-import ./diary { Entry, Mark, Task }
+import ./diary { Entry, Mark, Party, Task }
 import ./timeline { Interval, Timeline }
 
 // The last open task is the one in hand, and the others have been interrupted.
@@ -100,6 +100,20 @@ pub spec fn lead_to(entries: [Entry], minutes: [Minute], timeline: Timeline) -> 
     and every interval in timeline.intervals {
       cites_its_start(entries, minutes, interval) and cites_its_end(entries, minutes, interval)
     }
+}
+
+spec fn names_party(mark: Mark, party: Party) -> Bool {
+  mark == :resume_named(party)
+    or (mark is :start(task) | :interrupt(task) | :correct(_, task) and task.party == party)
+}
+
+// The mark on this line names the party, and no mark above it does.
+pub spec fn is_first_to_name(entries: [Entry], line: Int, party: Party) -> Bool {
+  any at, entry in entries {
+    entry.line == line
+      and names_party(entry.mark, party)
+      and every i in 0..at { not names_party(entries[i].mark, party) }
+  }
 }
 
 // The rest checks those definitions from a client's side.

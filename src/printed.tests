@@ -24,12 +24,20 @@ fn source(run: Run) -> Text {
   if first == last { "line {first}" } else { "lines {first}-{last}" }
 }
 
+fn lines_that_name(day: Day, who: Str) -> List<Int> {
+  day.marks.filter_map(mark => match mark.action {
+    :start(job) | :interrupt(job) | :correct(_, job) if job.who == who => mark.line
+    :resume_named(named) if named == who => mark.line
+    else => none
+  })
+}
+
 fn billable_day(diary: Drawn, day: Day) -> Worked {
   worked = slow_reader.read(diary, day)
   for spell in worked.minutes {
     who = spell.job.who
     if who != "break" and not diary.deals.any(deal => deal.client == who) {
-      fail Held { reason: "line {spell.first_line}: {who} has no terms" }
+      fail Held { reason: "line {lines_that_name(day, who)[0]}: {who} has no terms" }
     }
   }
 
