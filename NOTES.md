@@ -31,7 +31,7 @@ None.
 - A line ends in LF or CR LF. One with another kind of line break in it, such as a lone CR or U+2028, is a bad line, even if it begins with `#`. A CR or a form feed at either end of a line is only white space.
 - Anything but comments before the first date stops the run.
 - A client's name is one word, and its case matters. Terms for a name that no diary line could hold stop the run.
-- A client with no terms is reported at the line that began their first stretch, which may be a correction or a resume that doesn't name them.
+- A client with no terms is reported at the day's first line whose mark names them. A word in a note or a comment doesn't count. Of several such clients, the one who has the earliest minute is reported.
 - `nearest` rounds a tie up. The minimum needn't be a multiple of the step, and isn't due if all of a client's time was corrected away.
 - Timesheets are in order of client, and then of date.
 - Where the two readers disagree, the new one wins. `compare` reports the difference, which doesn't stop the day from being billed.

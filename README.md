@@ -46,6 +46,7 @@ A CSV file has a row for each client. `step` is in minutes, `rounding` is `up`, 
 - A day is billed only if its times have exactly one reading. One with more is held for that reason, unless it has a repeated date or a bad line too, and the two readings that are kept for review are its earliest and its latest.
 - No day is billed with more than 10 hours between neighboring marks if either of their times is bare. So none is billed where a time seems to go back by less than two hours from the one above it, and either is bare. A day that's held for a long gap does have one, in its only reading.
 - A day is always billed if its date is written once, its lines are shorthand, it has one reading and no such gap, its marks make sense and end all its work, and each client with time in it has terms.
+- If a day is held for a client's terms, that client has none, and the line that's blamed is the day's first whose mark names them.
 - A client's timesheet holds each day that they're charged for, once, with just their own stretches. Its totals are the sums of those days, and aren't rounded again.
 - The text that `bill` makes has each of those timesheets, and names each day that isn't billed by its date.
 
@@ -57,6 +58,6 @@ Those proofs begin after the diary, the terms and `--hours` are parsed. Apart fr
 
 **Checked on every run:** a rewritten diary is read back, by the same reader and with the same `--hours`, and is printed only if it passes a check. It's proved that one which passes has the same dates, holds the same days, and gives each minute of the others the same client and note. That the old writer's work does pass is only tested, and so is that comments and held days are copied.
 
-**Only tested:** parsing; the wording, numbers and order of all that's printed, including the table of billed days; which line and mistake a held day is blamed on; the exit codes, of which 101 and the one for a missing main.foreign were only tried by hand; that no input causes a panic; and the Python code.
+**Only tested:** parsing; the wording, numbers and order of all that's printed, including the table of billed days; which client a held day is blamed on if several have no terms, and which line and mistake if it's held for another reason; the exit codes, of which 101 and the one for a missing main.foreign were only tried by hand; that no input causes a panic; and the Python code.
 
 The tests draw diaries of several days, with notes, comments, every kind of time, mistakes, `--hours` and varied terms (src/drawn.tests). They compare each command's whole output and exit code with a slow model's (src/slow_reader.tests and src/printed.tests), apart from the widths of columns, which rest on examples. The scripts in test/ run fifty years of diary through each command.

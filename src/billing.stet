@@ -34,16 +34,32 @@ spec fn has_all_terms(timeline: Timeline, terms: Map<Text, Terms>) -> Bool {
   }
 }
 
-fn charges_for(timeline: Timeline, terms: Map<Text, Terms>) -> Map<Text, Charge> {
+// The client has no terms, and the line is where the consultant first named them that day.
+spec fn is_rightly_blamed(page: Page, terms: Map<Text, Terms>, missing: NoTerms) -> Bool {
+  not terms.has(missing.client)
+    and marks.is_first_to_name(page.entries, missing.line, :client(missing.client))
+}
+
+fn no_terms(page: Page, client: Text) -> NoTerms {
+  claim result.client == client
+  claim marks.is_first_to_name(page.entries, result.line, :client(client))
+
+  first = page.entries.first_where(entry => entry.mark.names(:client(client)))
+    else panic("a client has time only if a mark names them")
+
+  NoTerms { client, line: first.line }
+}
+
+fn charges_for(page: Page, timeline: Timeline, terms: Map<Text, Terms>) -> Map<Text, Charge> {
   claim if succeeds { is_fair(timeline, terms, result) }
   claim succeeds == has_all_terms(timeline, terms)
-  claim if fails NoTerms(missing) { not terms.has(missing.client) }
+  claim if fails NoTerms(missing) { is_rightly_blamed(page, terms, missing) }
 
   var charges = Map<Text, Charge>()
   for interval in timeline.intervals {
     :client(client) = interval.task.party else continue
     if charges.has(client) { continue }
-    agreed = terms.get(client) else fail NoTerms { client, line: interval.source.first }
+    agreed = terms.get(client) else fail no_terms(page, client)
     worked = timeline.minutes_for(:client(client))
     charges[client] = Charge { worked, billed: agreed.billable(worked) }
   }
@@ -61,14 +77,14 @@ fn status(day: Day, terms: Map<Text, Terms>) -> Status {
     :settled(timeline) => if has_all_terms(timeline, terms) {
       result is :billed(_, _)
     } else {
-      result is :no_terms(missing) and not terms.has(missing.client)
+      result is :no_terms(missing) and is_rightly_blamed(day.page, terms, missing)
     }
   }
 
   match day.outcome {
     :held(doubt) => :held(doubt)
     :settled(timeline) =>
-      :billed(timeline, charges_for(timeline, terms) catch e { return :no_terms(e) })
+      :billed(timeline, charges_for(day.page, timeline, terms) catch e { return :no_terms(e) })
   }
 }
 
@@ -136,12 +152,8 @@ pub fn bill(pages: [Page], hours: Hours, terms: Map<Text, Terms>) -> List<DayBil
     if day.status is :held(doubt) { is_doubtful(day.page, hours, doubt, is_repeated(pages, at)) }
   }
 
-  // The consultant is sent to where they first wrote the name that has no terms.
   claim every day in result {
-    if day.status is :no_terms(missing) {
-      not terms.has(missing.client)
-        and marks.is_first_to_name(day.page.entries, missing.line, :client(missing.client))
-    }
+    if day.status is :no_terms(missing) { is_rightly_blamed(day.page, terms, missing) }
   }
 
   // A day with two readings is held for that reason, unless its date or its lines are wrong too.

@@ -23,3 +23,18 @@ test "a day with two readings is unbilled" { expect charged("9 + a; 11 .") == "u
 test "a client with no terms holds the whole day" {
   expect status_of("9 + a; 1 + typo; 5 .") == :no_terms(NoTerms { client: "typo", line: 3 })
 }
+
+test "the first mark that names a client counts, even if it left them no minutes" {
+  marks = each(
+    "9 + a; 10 > z; 10:30 ~ 30 a; 1 <; 5 .",
+    "9 + a; 10 + z; 10 > a; 1 <; 5 .",
+    "9 + a; 10 ~ 5 z; 10 ~ 5 a; 1 + z; 5 .",
+    "# z; 9 + z; 5 .",
+  )
+
+  expect status_of(marks) == :no_terms(NoTerms { client: "z", line: 3 })
+}
+
+test "of several clients with no terms, the one with the earliest minute is reported" {
+  expect status_of("9 + a; 10 + y; 11 ~ 90 z; 5 .") == :no_terms(NoTerms { client: "z", line: 4 })
+}

@@ -56,6 +56,14 @@ pub fn Party.name(self) -> Str {
   }
 }
 
+pub fn Mark.names(self, party: Party) -> Bool {
+  match self {
+    :start(task) | :interrupt(task) | :correct(_, task) => task.party == party
+    :resume_named(named) => named == party
+    :resume | :stop => false
+  }
+}
+
 pub fn is_client_name(name: Str) -> Bool {
   name.words().list() == [name] and not has_line_break(name) and name != break_name
 }
