@@ -246,3 +246,34 @@ test "a client with no terms is reported at the first mark that names them" with
       """)
   })
 }
+
+test "a day that only 12a leaves in doubt isn't told to add am or pm" with scenarios {
+  with_tool(() => {
+    write_file(
+      "diary",
+      """
+        2027-01-04
+        12a + acme
+        12:00AM .
+        2027-01-05
+        9a + acme
+        11 .
+        2027-01-06
+        12a + acme
+        12 .
+        """,
+    )
+
+    expect run_command("bill diary terms") == for_review("""
+      2027-01-04 (line 1): it has more than one reading, so write midnight as 0:00 or 24:00
+        line 2  12a + acme  [00:00 or 24:00]
+        line 3  12:00AM .  [00:00 or 24:00]
+      2027-01-05 (line 4): it has more than one reading, so add am or pm
+        line 5  9a + acme  [09:00]
+        line 6  11 .  [11:00 or 23:00]
+      2027-01-06 (line 7): it has more than one reading, so add am or pm
+        line 8  12a + acme  [00:00 or 24:00]
+        line 9  12 .  [00:00 or 24:00]
+      """)
+  })
+}
