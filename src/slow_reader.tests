@@ -43,6 +43,16 @@ fn all_readings(marks: [Mark], hours: (Int, Int)) -> List<List<Int>> {
   readings
 }
 
+fn advice(marks: [Mark], readings: [List<Int>]) -> Text {
+  for at, mark in marks {
+    differs = readings.any(reading => reading[at] != readings[0][at])
+    is_12_am = mark.time.word.lower_ascii() is "12a" | "12am" | "12:00a" | "12:00am"
+    if differs and not is_12_am { return "add am or pm" }
+  }
+
+  "write midnight as 0:00 or 24:00"
+}
+
 fn senseless(mark: Mark) -> Held {
   match mark.action {
     :interrupt(_) => held_at(mark, "there is nothing to interrupt")
@@ -95,7 +105,7 @@ pub fn read(diary: Drawn, day: Day) -> Worked {
 
   readings = all_readings(day.marks, diary.hours else (0, 1440))
   if readings.size > 1 {
-    fail Held { reason: "it has more than one reading, so add am or pm", readings }
+    fail Held { reason: "it has more than one reading, so {advice(day.marks, readings)}", readings }
   }
 
   times = readings[0]
@@ -156,7 +166,8 @@ test "the drawn days have every reason to be held, and many are settled" {
     "more than once",
     "shorthand",
     "no allowed reading",
-    "more than one reading",
+    "more than one reading, so add",
+    "more than one reading, so write",
     "over 10 hours",
     "to interrupt",
     "to resume",
