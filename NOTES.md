@@ -17,7 +17,7 @@ None.
 - The marks and the rounding terms are those in README.md.
 - No office hours are assumed. Without `--hours`, `9` to `11` could be the morning, the evening or fourteen hours, so that day is held.
 - A day ends at midnight, so `10` to `2` is 10am to 2pm. Work that runs past midnight stops at `24:00`, and starts again at `0:00` under the next date.
-- A bare `12` may be noon or either midnight, and `12a` may be either midnight. Where that holds a day, `0:00` or `24:00` settles it, though the message says to add am or pm.
+- A bare `12` may be noon or either midnight, and `12a` may be either midnight. If every time that differs between a day's earliest and latest readings is midnight written with am, the reason says to write `0:00` or `24:00`. Otherwise it says to add am or pm.
 - `--hours` includes both its ends, and doesn't limit an exact time.
 - Only the order of the times and `--hours` rule a reading out. A correction that is too long for one reading doesn't pick another, and nor does a gap of over 10 hours.
 - A correction counts minutes on the clock, whatever they were first logged as, so one that reaches back over lunch bills that part of lunch.

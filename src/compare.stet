@@ -94,7 +94,7 @@ fn unmatched(ours: [Interval], theirs: [Stretch]) -> (List<Interval>, List<Stret
 // old reader would have billed.
 fn describe_difference(day: Day, old_day: OldDay) -> Text {
   (summary, intervals) = match day.outcome {
-    :held(doubt) => ("held for review: {review.reason(doubt)}", List<Interval>())
+    :held(doubt) => ("held for review: {review.reason(day.page, doubt)}", List<Interval>())
     :settled(timeline) => ("the readers differ", timeline.joined().intervals)
   }
 

@@ -75,7 +75,7 @@ test "each day of a drawn diary is settled or held as the slow reader has it" (s
   expect days.size == written.days.size
   for at, day in days {
     worked = slow_reader.read(written, written.days[at]) catch held {
-      expect day.outcome is :held(doubt) and review.reason(doubt) == held.reason
+      expect day.outcome is :held(doubt) and review.reason(day.page, doubt) == held.reason
       continue
     }
 

@@ -90,7 +90,8 @@ fn rewrite_diary(file: cli.File, hours: Hours) -> Report {
 
   for day in original {
     :held(doubt) = day.outcome else continue
-    io.print_error("timesheet: {review.title(day.page)} is left as it was: {review.reason(doubt)}")
+    reason = review.reason(day.page, doubt)
+    io.print_error("timesheet: {review.title(day.page)} is left as it was: {reason}")
   }
 
   Report { text, is_clear: original.all(day => day.outcome is :settled(_)) }

@@ -6,15 +6,22 @@ import ./days { Doubt }
 import ./diary { Page }
 import ./readings { max_gap_hours }
 
-pub fn reason(doubt: Doubt) -> Text {
+pub fn reason(page: Page, doubt: Doubt) -> Text {
   match doubt {
     :repeated_date => "this date is in the diary more than once"
     :bad_lines => "not every line is shorthand"
     :no_reading(line) => "line {line}: no allowed reading puts this time in order"
+    :two_readings(earliest, latest) if differ_only_on_twelve_am(page, earliest, latest) =>
+      "it has more than one reading, so write midnight as 0:00 or 24:00"
     :two_readings(_, _) => "it has more than one reading, so add am or pm"
-    :long_gap(line, _) => "line {line}: over {max_gap_hours} hours after the time before, so check both and add am or pm"
+    :long_gap(line, _) => "line {line}: over {max_gap_hours} hours after the time before, "
+      + "so check both and add am or pm"
     :bad_mark(bad) => "line {bad.line}: {bad.mistake.message}"
   }
+}
+
+fn differ_only_on_twelve_am(page: Page, earliest: [Minute], latest: [Minute]) -> Bool {
+  every at, entry in page.entries { earliest[at] == latest[at] or entry.time is :twelve_am }
 }
 
 pub fn title(page: Page) -> Text { "{page.date} (line {page.heading.number})" }
@@ -24,7 +31,7 @@ pub fn heading(page: Page, why: Str) -> Text {
 }
 
 pub fn explain(page: Page, doubt: Doubt) -> Text {
-  claim result.starts_with("{page.date}") and result.starts_with(heading(page, reason(doubt)))
+  claim result.starts_with("{page.date}") and result.starts_with(heading(page, reason(page, doubt)))
 
   var remarks = Map<Int, Text>()
   for bad in page.bad_lines { remarks[bad.line] = bad.flaw.message }
@@ -36,7 +43,7 @@ pub fn explain(page: Page, doubt: Doubt) -> Text {
     for at, entry in page.entries { remarks[entry.line] = time_text(reading[at]) }
   }
 
-  quote(page, reason(doubt), remarks)
+  quote(page, reason(page, doubt), remarks)
 }
 
 fn choice(earliest: Minute, latest: Minute) -> Text {

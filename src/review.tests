@@ -17,6 +17,11 @@ test "two readings are shown beside the lines that they differ on" {
   ]
 }
 
+test "a bare time that's settled doesn't change the advice about midnight" {
+  expect explained("12a + a\n12a + b\n24:00 + a\n12 .")[0]
+    .ends_with("so write midnight as 0:00 or 24:00")
+}
+
 test "every bad line is pointed out, and can't control the terminal" {
   lines = explained("9 ~ 0 a\n\u{1b}[2J")
   expect lines[1] == "  line 2  9 ~ 0 a  [expected a number of minutes from 1 to 1440 after ~]"

@@ -102,7 +102,8 @@ fn review_of(day: DayBill) -> Text? {
   claim (result is none) == (day.status is :billed(_, _))
   claim if result is some(shown) { shown.starts_with("{day.page.date}") }
   claim if day.status is :held(doubt) {
-    result is some(shown) and shown.starts_with(review.heading(day.page, review.reason(doubt)))
+    result is some(shown)
+      and shown.starts_with(review.heading(day.page, review.reason(day.page, doubt)))
   }
 
   match day.status {
