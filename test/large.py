@@ -34,6 +34,12 @@ def check(days, worked):
         assert sum(int(hours) * 60 + int(minutes) for hours, minutes in totals) == worked
 
 
+def check_held(day, reason):
+    pathlib.Path("held").write_text(f"2027-01-04\n{day}")
+    result = subprocess.run([os.environ["PROGRAM"], "bill", "held", "terms"], stdout=subprocess.PIPE, text=True)
+    assert (result.returncode, result.stdout.splitlines()[1]) == (1, f"2027-01-04 (line 1): {reason}")
+
+
 pathlib.Path("terms").write_text("client,step,rounding,minimum\n" + "".join(f"c{n},1,up,\n" for n in range(1440)))
 
 # Fifty years with no day off.
@@ -45,6 +51,12 @@ check([busy_day + "24:00 .\n"] * 31, 31 * 1440)
 
 # One day whose interruptions are 100,000 deep, and each corrected.
 check(["9a + c0\n" + "5p > c1\n5p ~ 479 c2\n" * 100_000 + "5p < c0\n6p .\n"], 540)
+
+# Days whose only fault comes after 100,000 marks.
+many_marks = "0:00 + c0\n" * 100_000
+check_held(many_marks + "11 + c1\n12p .\n", "line 100002: over 10 hours after the time before, so check both and add am or pm")
+check_held(many_marks + "9a + zed\n12p .\n", "line 100002: zed has no terms")
+check_held(many_marks + "12a .\n", "it has more than one reading, so write midnight as 0:00 or 24:00")
 
 # Nobody reads the output, as after `| head`. A shell shows this signal as 141.
 read_end, write_end = os.pipe()
