@@ -25,9 +25,9 @@ Write `break` in place of a client for time that nobody pays for, as in `12 > br
 
 `9` or `2:30` may be morning or afternoon. `9a`, `2:30pm`, `09:00` and `14:30` are exact. A day's times never go backward, which settles `9` … `5`, but not `9` … `11`. A day with more than one reading is left unbilled, and shown with its earliest and latest readings. To settle it, add am or pm, write midnight as `0:00` or `24:00`, or say when such times can be, as with `--hours 7-19`. A day is also held if it has no reading, a line or a mark that makes no sense, no final stop, a repeated date or a client with no terms.
 
-A time is *bare* if it has no am or pm and isn't a 24-hour time, as `9`, `10:15` and `12` are. One that's a little out of order can look like the evening: after `9` and `10:30`, `10:15` can only be 22:15. So a day is held if, in its one reading, two neighboring marks are more than 10 hours apart and either of their times is bare. That goes for work and breaks alike, with or without `--hours`. `bill` shows each time as it was read. Check both times, and if they're right, add am or pm.
+A time is *bare* if it has no am or pm and isn't a 24-hour time, so `9`, `10:15` and `12` are bare. One that's a little out of order can look like the evening: after `9` and `10:30`, `10:15` can only be 22:15. So a day is held if, in its one reading, two neighboring marks are more than 10 hours apart and either of their times is bare. That goes for work and breaks alike, with or without `--hours`. `bill` shows each time as it was read. Check both times, and if they're right, add am or pm.
 
-That rule has a limit. A time that's out of order by two hours or more can still pass as a long day, as `8:30` in place of that `10:15` would. And `12a` isn't bare, so `12:30a` followed by `12a` is billed as 23:30.
+That rule has a limit. A time that's out of order by two hours or more can still pass as a long day, as `8:30` in place of that `10:15` would. And `12a` isn't bare, so `12:30a` followed by `12a` is read as 23½ hours, and billed.
 
 ## Terms
 A CSV file has a row for each client. `step` is in minutes, `rounding` is `up`, `down` or `nearest`, and `minimum` is the fewest minutes to bill on a day with any work, or empty.
