@@ -1,7 +1,7 @@
 # Notes
 
 ## Open questions about the spec
-None.
+1. A day with a bad line "stands for every later date before the next one written below it". What if the date just below it is the same or an earlier one, as when a forgotten day was added there? `invoice` passes over such dates, and stops at the first *later* date below. The other reading would have the day stand only for itself, and so could send a final invoice that lacks a day. The two agree on a diary that's in order.
 
 ## Rules that must always hold
 1. No minute belongs to two clients.
@@ -12,6 +12,9 @@ None.
 6. Every billed stretch of time names the diary lines that it came from.
 7. Rewriting a diary never changes whose minute is whose.
 8. No day is billed with more than 10 hours between neighboring marks, unless neither of their times is bare.
+9. A day's amount is the same in every period that has it, with or without `--client`.
+10. No day's charge takes its month past the cap in force that day.
+11. An invoice that isn't a draft has every day of its period with time for that client, at `bill`'s minutes, and no other client's time. README.md gives the limit for a mistyped date.
 
 ## Other rules that a user would notice
 - The marks and the rounding terms are those in README.md.
@@ -37,5 +40,12 @@ None.
 - Where the two readers disagree, the new one wins. `compare` reports the difference, which doesn't stop the day from being billed.
 - `compare` gives the old reader the diary as it is, with no tidying.
 - `compare` joins neighboring intervals that have the same client and note. A held day never counts as agreeing, and shows what the old reader made of it.
-- `compare` and `rewrite` read no terms, so a client with no terms holds a day only in `bill`.
+- `compare` and `rewrite` read no terms, so a client with no terms holds a day only in `bill` and `invoice`.
 - `rewrite` writes a settled day as plain starts with exact times, followed by its comments. A task that ended up with no minutes is dropped, with its note, and nothing shows which minutes were corrected. Every line ends in LF. Otherwise a held day is copied as it is, and named on standard error.
+- A rate or a cap is digits, with or without a point and one or two more, so `.5`, `5.`, `+5`, `1e3` and `1.500` are refused. A cap of 0 is a cap. Dates in the rates and the period are written in full, as `2027-01-04` is.
+- All of the rates are checked, even with `--client`. As in the terms, spaces around a cell, blank rows and other columns are ignored.
+- A day that had no cap still uses up one that begins later in its month. A period that covers part of a month has the whole month's cap.
+- A day that's rounded down to nothing still needs a rate.
+- A day that's held for one client's missing terms is pending for everyone whom its marks name, including that client. `< acme` and `~ 20 acme` name acme, and a note doesn't. A held day that names no client and has no bad line is pending for nobody.
+- Where a date is written twice, each part is pending for the clients whom its own marks name. A part with a bad line is pending for every client, though its reason is the repeated date.
+- A pending day is named on standard error, and the exit code is 1, even if its client gets no invoice. Those lines are in order of date, with `bill`'s reason for a held day, and one line for each client who has no rate.
