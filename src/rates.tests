@@ -1,0 +1,85 @@
+const header = "client,from,rate,cap\n"
+
+fn read(text: Str) -> Rates {
+  parse(text, terms.parse("client,step,rounding,minimum\na,15,up,\nb,6,down,"))
+}
+
+fn refusal(text: Str) -> Text {
+  _ = read(text) catch BadRates(e) { return e.message }
+  "accepted"
+}
+
+fn Rates.on(self, client: Text, date: Str) -> Text {
+  rate = @in_force(client, Date.parse(date) else panic("that's a date")) else return "no rate"
+  if rate.cap is some(cap) { "{rate.hourly} up to {cap}" } else { "{rate.hourly}" }
+}
+
+test "a rate is in force from its date until that client's next, in any order of rows" {
+  rates = read(header + "a,2027-01-18,162.5,\nb,2027-01-10,90,\na, 2026-01-01, 150, 1000\n,,,\n")
+  expect rates.on("a", "2025-12-31") == "no rate"
+  expect rates.on("a", each("2026-01-01", "2027-01-10", "2027-01-17")) == "150.00 up to 1000.00"
+  expect rates.on("a", each("2027-01-18", "9999-12-31")) == "162.50"
+  expect rates.on("b", "2027-01-09") == "no rate"
+  expect rates.has_cap("a") and not rates.has_cap("b")
+}
+
+test "there may be no rates at all" {
+  expect read(header).on("a", "2027-01-04") == "no rate" and not read(header).has_cap("a")
+}
+
+test "a rate or a cap is from 0 to 10000000" {
+  expect read(header + "a,2027-01-01,0,10000000.00").on("a", "2027-01-01")
+    == "0.00 up to 10000000.00"
+  expect read(header + "a,2027-01-01,10000000,0").on("a", "2027-01-01") == "10000000.00 up to 0.00"
+}
+
+test "a number that isn't plain, or is out of range, is refused" {
+  number = each(
+    "10000000.01",
+    "99999999999999999999",
+    "-1",
+    "-0",
+    "+5",
+    "1e3",
+    "1.500",
+    "1.005",
+    ".5",
+    "5.",
+    "1.2.3",
+    "$5",
+    "1_000",
+    "\"1,000\"",
+    "none",
+  )
+
+  rule = "must be a plain number from 0 to 10000000, with two decimals at most"
+  expect refusal(header + "a,2027-01-01,{number},") == "rate: {rule}, on line 2"
+  expect refusal(header + "a,2027-01-01,1,{number}") == "cap: {rule}, on line 2"
+}
+
+test "a date is written in full" {
+  date = each(
+    "",
+    "2027-01",
+    "2027-1-4",
+    "2027-02-29",
+    "2027/01/04",
+    "20270104",
+    "2027-01-04 00:00:00",
+    "2027-01-04T00:00:00Z",
+  )
+  expect refusal(header + "a,{date},1,").contains("from")
+}
+
+test "every column is required, and so is a rate" {
+  expect refusal("client,from,rate\na,2027-01-01,1").contains("cap")
+  expect refusal("client,from,rate,capp\n").contains("cap")
+  expect refusal(header + "a,2027-01-01,,").contains("rate")
+  expect refusal(each("", header + "a,2027-01-01,1", header + "a,2027-01-01,1,500,")) != "accepted"
+}
+
+test "a client has one rate for a date, and has terms" {
+  expect refusal(header + "a,2027-01-01,1,\nb,2027-01-01,1,\na,2026-01-01,1,\na,2027-01-01,1,")
+    == "a has two rates from 2027-01-01"
+  expect refusal(header + "A,2027-01-01,1,") == "\"A\" has no terms"
+}
