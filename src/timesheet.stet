@@ -11,7 +11,7 @@ import ./timeline { Interval, Timeline }
 type Row = List<Text>
 
 // One client's part of a billed day.
-data Workday { date: time.Date, intervals: List<Interval>, charge: Charge }
+pub data Workday { date: time.Date, intervals: List<Interval>, charge: Charge }
 
 type Sheet { days: List<Workday> = [], worked: Int = 0, billed: Int = 0 }
   // A total adds up the days as they were rounded, and isn't rounded again.
