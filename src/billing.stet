@@ -14,6 +14,8 @@ pub type Status = billed(Timeline, charges: Map<Text, Charge>) | held(Doubt) | n
 
 pub data DayBill { page: Page, status: Status }
 
+pub fn NoTerms.reason(self) -> Text { "line {@line}: {@client} has no terms" }
+
 // Just the clients who have some of the day's minutes are charged, each for their whole total,
 // which is rounded once by their own terms.
 spec fn is_fair(timeline: Timeline, terms: Map<Text, Terms>, charges: Map<Text, Charge>) -> Bool {

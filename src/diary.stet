@@ -64,6 +64,14 @@ pub fn Mark.names(self, party: Party) -> Bool {
   }
 }
 
+pub fn Mark.client(self) -> Text? {
+  match self {
+    :start(task) | :interrupt(task) | :correct(_, task) if task.party is :client(name) => name
+    :resume_named(:client(name)) => name
+    else => none
+  }
+}
+
 pub fn is_client_name(name: Str) -> Bool {
   name.words().list() == [name] and not has_line_break(name) and name != break_name
 }

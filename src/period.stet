@@ -11,6 +11,10 @@ pub table BadPeriod | message: Str {
 
 pub fn Period.has(self, date: Date) -> Bool { @first <= date <= @last }
 
+pub fn Period.back_to_start_of_month(self) -> Period {
+  Period { first: @first.with_day(1), last: @last }
+}
+
 pub fn parse(text: Str) -> Period {
   if YearMonth.parse(text) is some(month) {
     return Period { first: month.first_day(), last: month.last_day() }

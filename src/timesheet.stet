@@ -109,8 +109,7 @@ fn review_of(day: DayBill) -> Text? {
   match day.status {
     :billed(_, _) => none
     :held(doubt) => review.explain(day.page, doubt)
-    :no_terms(missing) =>
-      review.quote(day.page, "line {missing.line}: {missing.client} has no terms")
+    :no_terms(missing) => review.quote(day.page, missing.reason())
   }
 }
 

@@ -1,0 +1,85 @@
+import ./clock
+import ./diary
+import ./period
+import ./rates
+import ./terms
+
+// Lists the pending days that count for the client, or else for anyone. Only `capped` has a cap,
+// which begins years later, and `unrated` has no rate.
+fn counted(lines: Str, dates: Str, client: Text? = none) -> Text {
+  agreed = terms.parse("client,step,rounding,minimum\na,1,up,\ncapped,1,up,\nunrated,15,down,")
+  rows = "a,2026-01-01,1,\ncapped,2026-01-01,1,\ncapped,2030-01-01,1,5"
+  known = rates.parse("client,from,rate,cap\n{rows}", agreed)
+  days = billing.bill(diary.parse(lines.replace(";", "\n")).pages, clock.any_hour, agreed)
+  wanted = period.parse(dates)
+  counting = find(days, known).filter(day => match client {
+    some(name) => day.counts_for(name, known, wanted)
+    none => day.counts_for_anyone(known, wanted)
+  })
+
+  counting.map(day => "{day.date}: {day.reason}").join("; ")
+}
+
+test "a held day is pending for each client whom a mark names" {
+  mark = each("+ a", "> a", "< a", "~ 5 a")
+  day = "2027-01-04; 9a + capped ask unrated; 10a {mark}"
+  expect counted(day, "2027-01", each("a", "capped")).starts_with("2027-01-04: line 3: ")
+  expect counted(day, "2027-01", "unrated") == ""
+}
+
+test "a held day that names no client is pending for nobody" {
+  expect counted("2027-01-04; 9 + break; 11 .; 2027-01-05; 2027-01-05", "2027-01") == ""
+}
+
+test "a client with no terms holds the day for themselves and the others in it" {
+  reason = "2027-01-04: line 2: zed has no terms"
+  expect counted("2027-01-04; 9 + zed; 5 .", "2027-01") == reason
+  expect counted("2027-01-04; 9 + zed; 1 + a; 5 .", "2027-01", "a") == reason
+}
+
+test "a day with no rate is pending for that client alone, even if it's rounded to nothing" {
+  day = "2027-01-04; 9 + a; 4:59 + unrated; 5 ."
+  expect counted(day, "2027-01", "unrated") == "2027-01-04: unrated has no rate"
+  expect counted(day, "2027-01", "a") == ""
+}
+
+const mistyped = "2027-01-29; 9 + a; 5 .; 2027-2-1; 9 + unrated; 5 ."
+const not_shorthand = "2027-01-29: not every line is shorthand"
+
+test "a day with a bad line stands for the dates before the next, for every client" {
+  lines = "{mistyped}; 2027-02-03"
+  expect counted(lines, each("2027-01", "2027-02-02..2027-02-02"), "unrated") == not_shorthand
+  expect counted(lines, each("2027-01-01..2027-01-28", "2027-02-03..2027-02-28"), "unrated") == ""
+}
+
+test "it stands for all later dates if no later one is written below it" {
+  lines = each("{mistyped}", "2027-02-03; {mistyped}", "{mistyped}; 2027-01-15")
+  expect counted(lines, "9999-12", "a") == not_shorthand
+  expect counted(lines, "2027-01-15..2027-01-28", "a") == ""
+}
+
+test "an earlier date below a bad line is passed over" {
+  lines = "{mistyped}; 2027-01-15; 2027-03-01"
+  expect counted(lines, "2027-02", "a") == not_shorthand
+  expect counted(lines, "2027-03", "a") == ""
+}
+
+test "a bad line still counts for every client if its date is repeated" {
+  expect counted("2027-01-29; {mistyped}", "2027-02", "unrated")
+    == "2027-01-29: this date is in the diary more than once"
+}
+
+test "an earlier day counts only in the period's first month, for a client with any cap" {
+  lines = "2026-12-31; 9a + capped; 2027-01-01; 9a + capped; 2027-01-02; 9a + a"
+  reason = "2027-01-01: line 4: the day has no stop mark after this"
+  expect counted(lines, "2027-01-16..2027-02-15") == reason
+  expect counted(lines, "2027-01-16..2027-02-15", "capped") == reason
+  expect counted(lines, "2027-01-16..2027-02-15", "a") == ""
+}
+
+test "under a cap, a bad line counts from the month before" {
+  lines = "{mistyped}; 2027-02-02"
+  expect counted(lines, "2027-02-16..2027-02-28") == not_shorthand
+  expect counted(lines, "2027-02-16..2027-02-28", "capped") == not_shorthand
+  expect counted(lines, "2027-02-16..2027-02-28", "a") == ""
+}
