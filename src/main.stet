@@ -8,6 +8,9 @@ import ./clock { Hours }
 import ./compare
 import ./days
 import ./diary { Diary }
+import ./invoice
+import ./period
+import ./rates { Rates }
 import ./review
 import ./rewrite
 import ./terms { Terms }
@@ -23,8 +26,15 @@ type Command =
   | bill(diary: cli.File, terms: cli.File)  // print a timesheet for each client
   | compare(diary: cli.File)  // list the intervals that the old reader reads differently
   | rewrite(diary: cli.File)  // print the diary as the old writer writes it
+  // print invoices for a period, such as 2027-01 or 2027-01-04..2027-01-15
+  | invoice(diary: cli.File, terms: cli.File, rates: cli.File, period: Text, Choice)
+
+data Choice {
+  client: Text?,  // invoice only this client
+}
 
 Options is cli.Cli { hours as "--hours FROM-TO", command as "COMMAND" }
+Choice is cli.Cli { client as "--client NAME" }
 
 // `is_clear` is false if some day needs a person to look at it.
 type Report { text: Text, is_clear: Bool }
@@ -55,6 +65,12 @@ fn read_terms(file: cli.File) -> Map<Text, Terms> {
   }
 }
 
+fn read_rates(file: cli.File, agreed: Map<Text, Terms>) -> Rates {
+  rates.parse(read_text(file), agreed) catch rates.BadRates(e) {
+    fail bad_input("{file.text()}: {e.message}")
+  }
+}
+
 fn bill(diary_file: cli.File, terms_file: cli.File, hours: Hours) -> Report {
   pages = parse_diary(diary_file, read_text(diary_file)).pages
   agreed = read_terms(terms_file)
@@ -63,6 +79,30 @@ fn bill(diary_file: cli.File, terms_file: cli.File, hours: Hours) -> Report {
     text: timesheet.text(bills, agreed),
     is_clear: bills.all(day => day.status is :billed(_, _)),
   }
+}
+
+fn invoice_period(
+  diary_file: cli.File,
+  terms_file: cli.File,
+  rates_file: cli.File,
+  dates: Str,
+  chosen: Text?,
+  hours: Hours,
+) -> Report {
+  wanted = period.parse(dates) catch e { fail bad_input("the period \"{dates}\" {e.message}") }
+  pages = parse_diary(diary_file, read_text(diary_file)).pages
+  agreed = read_terms(terms_file)
+  if chosen is some(client) and not agreed.has(client) {
+    fail bad_input("--client: \"{client}\" has no terms")
+  }
+
+  known = read_rates(rates_file, agreed)
+  batch = invoice.prepare(billing.bill(pages, hours, agreed), known, wanted, chosen)
+  for day in batch.pending {
+    io.print_error("timesheet: {day.title} is pending: {day.reason}")
+  }
+
+  Report { text: batch.text(wanted, agreed), is_clear: batch.pending.is_empty() }
 }
 
 fn compare_readers(file: cli.File, hours: Hours) -> Report {
@@ -105,6 +145,8 @@ fn run(options: Options) -> u8 {
     :bill(diary, terms) => bill(diary, terms, hours)
     :compare(diary) => compare_readers(diary, hours)
     :rewrite(diary) => rewrite_diary(diary, hours)
+    :invoice(diary, terms, rates, dates, choice) =>
+      invoice_period(diary, terms, rates, dates, choice.client, hours)
   }
 
   io.with_stdout(print => print(report.text)) catch e {

@@ -107,7 +107,14 @@ test "no diary is printed if the old writer fails, or changes a day" with scenar
 }
 
 test "a command line that can't be used exits with 2" with scenarios {
-  arguments = each("", "bill diary", "audit diary", "compare diary --hour 7-19")
+  arguments = each(
+    "",
+    "bill diary",
+    "audit diary",
+    "compare diary --hour 7-19",
+    "invoice diary terms 2027-01",
+    "bill diary terms --client acme",
+  )
   with_tool(() => {
     result = run_command(arguments)
     expect result.exit_code == 2 and result.stdout.is_empty()

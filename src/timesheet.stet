@@ -13,7 +13,7 @@ type Row = List<Text>
 // One client's part of a billed day.
 pub data Workday { date: time.Date, intervals: List<Interval>, charge: Charge }
 
-type Sheet { days: List<Workday> = [], worked: Int = 0, billed: Int = 0 }
+pub type Sheet { pub readonly days: List<Workday> = [], worked: Int = 0, billed: Int = 0 }
   // A total adds up the days as they were rounded, and isn't rounded again.
   claim @worked == @days.sum(day => day.charge.worked)
   claim @billed == @days.sum(day => day.charge.billed)
@@ -40,7 +40,7 @@ spec fn has_sheet(sheets: Map<Text, Sheet>, client: Text, days: [DayBill]) -> Bo
   }
 }
 
-fn gather(days: [DayBill]) -> Map<Text, Sheet> {
+pub fn gather(days: [DayBill]) -> Map<Text, Sheet> {
   claim every client: Text { has_sheet(result, client, days) }
 
   var sheets = Map<Text, Sheet>()
@@ -85,6 +85,12 @@ fn Sheet.text(self, client: Str, terms: Terms) -> Text {
   rows = @days.flat_map(day => day.rows()) + [total_row("Total", @worked, @billed)]
   "Timesheet for {printf.replace_control_chars(client)}, {terms.description()}\n"
     + unicode.format_table(rows, [:left, :left, :right])
+}
+
+pub fn text_for(client: Str, terms: Terms, days: [Workday]) -> Text {
+  var sheet = Sheet {}
+  for day in days { sheet.add(day) }
+  sheet.text(client, terms)
 }
 
 fn balance_row(day: DayBill) -> Row? {
@@ -136,7 +142,7 @@ fn review_section(days: [DayBill]) -> Text? {
   section
 }
 
-fn in_date_order(days: [DayBill]) -> List<DayBill> {
+pub fn in_date_order(days: [DayBill]) -> List<DayBill> {
   claim every day: DayBill { result.count(it => it == day) == days.count(it => it == day) }
 
   days.sorted_by(day => day.page.date)

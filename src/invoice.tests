@@ -1,0 +1,284 @@
+// These tests run the real main on a simulated machine.
+import server/scenarios { CommandResult, run_command }
+import ./main
+
+const terms_file = "client,step,rounding,minimum\nacme,15,up,\nbolt,6,nearest,30\ncrane,15,down,\n"
+
+// In `days` and `rows`, a semicolon ends a line.
+fn run(arguments: Str, days: [Str], rows: Str) -> CommandResult {
+  files: List<(Str, Text)> = [
+    ("diary", days.join("; ").replace("; ", "\n")),
+    ("terms", terms_file),
+    ("rates", "client,from,rate,cap\n{rows.replace("; ", "\n")}"),
+  ]
+
+  var result = CommandResult {}
+  scenarios.run(main.main, autostart: false, files: files.map(x => (x.0, x.1.bytes)), () => {
+    result = run_command("invoice diary terms rates {arguments}")
+  })
+
+  result
+}
+
+fn refusal(message: Str) -> CommandResult {
+  CommandResult { exit_code: 2, stderr: "timesheet: {message}\n" }
+}
+
+test "each client with a priced day gets an invoice, at each day's rate, and its timesheet"
+    with scenarios {
+  days = [
+    "2026-12-31; 9 + acme; 11 .",
+    "2027-01-04; 9 + acme audit plan; 10:15 > bolt outage call; 10:25 <; 2:30 ~ 10 crane contract; 5:05 .",
+    "2027-01-18; 9a + acme report; 11:50a .",
+    "2027-02-01; 9 + acme; 5 .",
+  ]
+  rows = "acme,2027-01-18,162.5,; bolt,2026-01-01,200,; acme,2026-01-01,150,; crane,2026-01-01,90,"
+  result = run("2027-01", days, rows)
+  expect result.exit_code == 0 and result.stderr.is_empty()
+  expect result.stdout == """
+    Invoice for acme, 2027-01-01 to 2027-01-31
+    Date        Billed    Rate   Amount
+    2027-01-04    7:45  150.00  1162.50
+    2027-01-18    3:00  162.50   487.50
+    Total        10:45          1650.00
+
+    Timesheet for acme, rounded up to 15 minutes
+    2027-01-04  09:00-10:15   1:15  lines 5-6     audit plan
+    2027-01-04  10:25-14:20   3:55  lines 7-8     audit plan
+    2027-01-04  14:30-17:05   2:35  lines 8-9     audit plan
+    2027-01-04  worked        7:45  billed 7:45
+    2027-01-18  09:00-11:50   2:50  lines 11-12   report
+    2027-01-18  worked        2:50  billed 3:00
+    Total       worked       10:35  billed 10:45
+
+    Invoice for bolt, 2027-01-01 to 2027-01-31
+    Date        Billed    Rate  Amount
+    2027-01-04    0:30  200.00  100.00
+    Total         0:30          100.00
+
+    Timesheet for bolt, rounded to the nearest 6 minutes, and at least 0:30 a day
+    2027-01-04  10:15-10:25  0:10  lines 6-7    outage call
+    2027-01-04  worked       0:10  billed 0:30
+    Total       worked       0:10  billed 0:30
+
+    Invoice for crane, 2027-01-01 to 2027-01-31
+    Date        Billed   Rate  Amount
+    2027-01-04    0:00  90.00    0.00
+    Total         0:00           0.00
+
+    Timesheet for crane, rounded down to 15 minutes
+    2027-01-04  14:20-14:30  0:10  line 8       contract
+    2027-01-04  worked       0:10  billed 0:00
+    Total       worked       0:10  billed 0:00
+
+    """
+}
+
+test "each day is rounded to the cent, and the total is their sum" with scenarios {
+  days = [
+    "2027-01-04; 9 + acme; 9:10 .",
+    "2027-01-05; 9 + acme; 9:15 + bolt; 11 .",
+    "2027-01-06; 9 + acme; 9:15 .",
+    "2027-01-07; 9 + acme; 10 .",
+  ]
+  rows = "acme,2027-01-01,100.10,"
+  result = run("2027-01-04..2027-01-06 --client acme --hours 7-19", days, rows)
+  expect result.exit_code == 0 and result.stderr.is_empty()
+  expect result.stdout == """
+    Invoice for acme, 2027-01-04 to 2027-01-06
+    Date        Billed    Rate  Amount
+    2027-01-04    0:15  100.10   25.03
+    2027-01-05    0:15  100.10   25.03
+    2027-01-06    0:15  100.10   25.03
+    Total         0:45           75.09
+
+    Timesheet for acme, rounded up to 15 minutes
+    2027-01-04  09:00-09:10  0:10  lines 2-3
+    2027-01-04  worked       0:10  billed 0:15
+    2027-01-05  09:00-09:15  0:15  lines 5-6
+    2027-01-05  worked       0:15  billed 0:15
+    2027-01-06  09:00-09:15  0:15  lines 9-10
+    2027-01-06  worked       0:15  billed 0:15
+    Total       worked       0:40  billed 0:45
+
+    """
+}
+
+test "days before the period use up the cap, in order of date" with scenarios {
+  days = [
+    "2027-01-27; 9a + acme; 10a .",
+    "2027-01-04; 9 + acme; 5 .",
+    "2027-01-26; 9a + acme; 1p .",
+    "2027-02-01; 9a + acme; 11a .",
+  ]
+  rows = "acme,2027-01-01,100,1000"
+  result = run("2027-01-16..2027-02-15", days, rows)
+  expect result.exit_code == 0 and result.stderr.is_empty()
+  expect result.stdout == """
+    Invoice for acme, 2027-01-16 to 2027-02-15
+    Date        Billed    Rate  Amount
+    2027-01-26    4:00  100.00  200.00  capped from 400.00
+    2027-01-27    1:00  100.00    0.00  capped from 100.00
+    2027-02-01    2:00  100.00  200.00
+    Total         7:00          400.00
+
+    Timesheet for acme, rounded up to 15 minutes
+    2027-01-26  09:00-13:00  4:00  lines 8-9
+    2027-01-26  worked       4:00  billed 4:00
+    2027-01-27  09:00-10:00  1:00  lines 2-3
+    2027-01-27  worked       1:00  billed 1:00
+    2027-02-01  09:00-11:00  2:00  lines 11-12
+    2027-02-01  worked       2:00  billed 2:00
+    Total       worked       7:00  billed 7:00
+
+    """
+}
+
+test "a cap may begin or change in the month" with scenarios {
+  days = ["2027-01-04; 9 + acme; 5 .", "2027-01-11; 9a + acme; 10a .", "2027-01-18; 9 + acme; 5 ."]
+  rows = "acme,2027-01-01,100,; acme,2027-01-10,100,500; acme,2027-01-15,120,1250.50"
+  result = run("2027-01", days, rows)
+  expect result.exit_code == 0 and result.stderr.is_empty()
+  expect result.stdout == """
+    Invoice for acme, 2027-01-01 to 2027-01-31
+    Date        Billed    Rate   Amount
+    2027-01-04    8:00  100.00   800.00
+    2027-01-11    1:00  100.00     0.00  capped from 100.00
+    2027-01-18    8:00  120.00   450.50  capped from 960.00
+    Total        17:00          1250.50
+
+    Timesheet for acme, rounded up to 15 minutes
+    2027-01-04  09:00-17:00   8:00  lines 2-3
+    2027-01-04  worked        8:00  billed 8:00
+    2027-01-11  09:00-10:00   1:00  lines 5-6
+    2027-01-11  worked        1:00  billed 1:00
+    2027-01-18  09:00-17:00   8:00  lines 8-9
+    2027-01-18  worked        8:00  billed 8:00
+    Total       worked       17:00  billed 17:00
+
+    """
+}
+
+test "a pending day makes a draft for just the clients it counts for" with scenarios {
+  days = [
+    "2027-01-05; 9 + acme; 10 + bolt; 11 .",
+    "2027-01-18; 9a + acme; 10a + bolt; 11a + crane; 12p .",
+    "2027-01-19; 9a + crane; 10a .",
+    "2027-01-20; 9a + acme ask bolt",
+  ]
+  rows = "acme,2027-01-01,100,5000; bolt,2027-01-01,200,; crane,2027-01-19,90,"
+  result = run("2027-01-16..2027-01-31", days, rows)
+  expect result.exit_code == 1
+  expect result.stderr == """
+    timesheet: 2027-01-05 (line 1) is pending: it has more than one reading, so add am or pm
+    timesheet: 2027-01-18 (line 5) is pending: crane has no rate
+    timesheet: 2027-01-20 (line 13) is pending: line 14: the day has no stop mark after this
+
+    """
+
+  expect result.stdout == """
+    Draft invoice for acme, 2027-01-16 to 2027-01-31
+    Date        Billed    Rate  Amount
+    2027-01-18    1:00  100.00  100.00
+    Total         1:00          100.00
+    Pending: 2027-01-05, 2027-01-20
+
+    Timesheet for acme, rounded up to 15 minutes
+    2027-01-18  09:00-10:00  1:00  lines 6-7
+    2027-01-18  worked       1:00  billed 1:00
+    Total       worked       1:00  billed 1:00
+
+    Invoice for bolt, 2027-01-16 to 2027-01-31
+    Date        Billed    Rate  Amount
+    2027-01-18    1:00  200.00  200.00
+    Total         1:00          200.00
+
+    Timesheet for bolt, rounded to the nearest 6 minutes, and at least 0:30 a day
+    2027-01-18  10:00-11:00  1:00  lines 7-8
+    2027-01-18  worked       1:00  billed 1:00
+    Total       worked       1:00  billed 1:00
+
+    Draft invoice for crane, 2027-01-16 to 2027-01-31
+    Date        Billed   Rate  Amount
+    2027-01-19    1:00  90.00   90.00
+    Total         1:00          90.00
+    Pending: 2027-01-18
+
+    Timesheet for crane, rounded down to 15 minutes
+    2027-01-19  09:00-10:00  1:00  lines 11-12
+    2027-01-19  worked       1:00  billed 1:00
+    Total       worked       1:00  billed 1:00
+
+    """
+}
+
+test "a mistyped date makes a draft for a client whom its day doesn't name" with scenarios {
+  days = ["2027-01-29; 9 + acme; 5 .", "2027-2-1; 9 + bolt; 5 .", "2027-02-02; 9 + bolt; 5 ."]
+  rows = "bolt,2027-01-01,200,"
+  result = run("2027-02 --client bolt", days, rows)
+  expect result.exit_code == 1
+  expect result.stderr == """
+    timesheet: 2027-01-29 (line 1) is pending: not every line is shorthand
+
+    """
+
+  expect result.stdout == """
+    Draft invoice for bolt, 2027-02-01 to 2027-02-28
+    Date        Billed    Rate   Amount
+    2027-02-02    8:00  200.00  1600.00
+    Total         8:00          1600.00
+    Pending: 2027-01-29
+
+    Timesheet for bolt, rounded to the nearest 6 minutes, and at least 0:30 a day
+    2027-02-02  09:00-17:00  8:00  lines 8-9
+    2027-02-02  worked       8:00  billed 8:00
+    Total       worked       8:00  billed 8:00
+
+    """
+}
+
+test "a client with nothing in the period gets no invoice, whatever is pending for others"
+    with scenarios {
+  days = ["2027-01-04; 9 + acme; 11 .", "2027-01-05; 9 + crane; 5 ."]
+  rows = "acme,2027-01-01,100,"
+  expect run("2027-01 --client bolt", days, rows) == CommandResult {}
+}
+
+test "a rate for a client with no terms stops the run" with scenarios {
+  days = ["2027-01-04; 9 + acme; 5 ."]
+  rows = "acme,2026-01-01,100,; acem,2027-01-01,120,"
+  expect run("2027-01", days, rows) == refusal("rates: \"acem\" has no terms")
+}
+
+test "a date that's pending twice is listed once, and a client with no invoice is still named"
+    with scenarios {
+  days = [
+    "2027-01-05; 9 + acme; 5 .",
+    "2027-01-04; 9 + acme; 1 + bolt; 5 .",
+    "2027-01-05; 9 + acme",
+  ]
+  result = run("2027-01", days, "acme,2027-01-01,100,")
+  expect result.exit_code == 1
+  expect result.stdout.contains("\nPending: 2027-01-05\n") and not result.stdout.contains("bolt")
+  expect result.stderr == """
+    timesheet: 2027-01-04 (line 4) is pending: bolt has no rate
+    timesheet: 2027-01-05 (line 1) is pending: this date is in the diary more than once
+    timesheet: 2027-01-05 (line 8) is pending: this date is in the diary more than once
+
+    """
+}
+
+test "a period, a client or rates that can't be used stop the run" with scenarios {
+  days = ["2027-01-04; 9 + acme; 5 ."]
+  rows = "acme,2027-01-01,100,"
+  expect run("2027-1", days, rows) == refusal(
+    "the period \"2027-1\" isn't a month such as 2027-01, or a range such as 2027-01-04..2027-01-15"
+  )
+  expect run("2027-01-05..2027-01-04", days, rows)
+    == refusal("the period \"2027-01-05..2027-01-04\" ends before it begins")
+  expect run("2027-01 --client zed", days, rows) == refusal("--client: \"zed\" has no terms")
+  expect run("2027-01 --client bolt", days, "{rows}; {rows}")
+    == refusal("rates: acme has two rates from 2027-01-01")
+  expect run("2027-01", days, "acme,4 Jan,100,")
+    == refusal("rates: from: must be a date such as 2027-01-04, on line 2")
+}
