@@ -56,11 +56,11 @@ pub fn Drawn.hours_option(self) -> Text {
   "--hours {hours_and_minutes(first).trim_suffix(":00")}-{on_24_hour_clock(last)}"
 }
 
-const clients: List<Text> = ["acme", "Acme", "bolt", "école"]
+pub const clients: List<Text> = ["acme", "Acme", "bolt", "école"]
 const notes: List<Text> = ["", "", "", "plan", "ask bolt", "room #4 > 3", "2027-01-04"]
 const asides: List<Text> = ["", "# called back", "#9 + bolt", "# 2027-01-05"]
 
-const dates: List<Text> = [
+const far_apart: List<Text> = [
   "0001-01-01", "2026-12-31", "2027-01-04", "2027-01-05", "2027-01-31", "2027-02-01", "2028-02-29",
   "9999-12-31",
 ]
@@ -206,7 +206,7 @@ fn Author.add_deal(edit self, client: Str) {
   @drawn.deals.push(Deal { client, step, rounding, minimum })
 }
 
-pub fn draw(seed: Int) -> Drawn {
+pub fn draw(seed: Int, dates: [Text] = far_apart) -> Drawn {
   var author = Author { rng: random.new(seed) }
   for client in author.rng.sample(clients, author.pick([3, 4, 4, 4])) { author.add_deal(client) }
   if author.rng.chance(0.5) {
@@ -217,7 +217,7 @@ pub fn draw(seed: Int) -> Drawn {
     author.drawn.preamble.push(author.write(author.pick(asides)))
   }
 
-  for date in author.rng.sample(dates, author.rng.below(7)) {
+  for date in author.rng.sample(dates, author.rng.below(dates.size - 1)) {
     author.add_day(date)
     if author.rng.chance(0.08) { author.add_day(author.pick(dates)) }
   }

@@ -6,7 +6,7 @@ import ./main
 import ./old_diary { OldDiary }
 import ./slow_reader { Held, Run, Worked }
 
-fn with_files(diary: Drawn, scene: fn()) {
+pub fn with_files(diary: Drawn, scene: fn()) {
   scenarios.run(main.main, autostart: false, () => {
     write_file("diary", diary.text)
     write_file("terms", diary.terms_file())
@@ -16,7 +16,7 @@ fn with_files(diary: Drawn, scene: fn()) {
 
 fn unpadded(text: Str) -> List<Text> { text.lines().map(line => line.words().list().join(" ")) }
 
-fn title(day: Day) -> Text { "{day.date()} (line {day.heading.number})" }
+pub fn title(day: Day) -> Text { "{day.date()} (line {day.heading.number})" }
 fn times(run: Run) -> Text { "{on_24_hour_clock(run.start)}-{on_24_hour_clock(run.end)}" }
 
 fn source(run: Run) -> Text {
@@ -24,7 +24,7 @@ fn source(run: Run) -> Text {
   if first == last { "line {first}" } else { "lines {first}-{last}" }
 }
 
-fn lines_that_name(day: Day, who: Str) -> List<Int> {
+pub fn lines_that_name(day: Day, who: Str) -> List<Int> {
   day.marks.filter_map(mark => match mark.action {
     :start(job) | :interrupt(job) | :correct(_, job) if job.who == who => mark.line
     :resume_named(named) if named == who => mark.line
@@ -32,7 +32,7 @@ fn lines_that_name(day: Day, who: Str) -> List<Int> {
   })
 }
 
-fn billable_day(diary: Drawn, day: Day) -> Worked {
+pub fn billable_day(diary: Drawn, day: Day) -> Worked {
   worked = slow_reader.read(diary, day)
   for spell in worked.minutes {
     who = spell.job.who
@@ -59,7 +59,7 @@ fn expected_total(label: Str, worked: Int, billed: Int) -> Text {
   "{label} worked {hours_and_minutes(worked)} billed {hours_and_minutes(billed)}\n"
 }
 
-fn expected_sheet(deal: Deal, days: [(Text, Worked)]) -> Text? {
+pub fn expected_sheet(deal: Deal, days: [(Text, Worked)]) -> Text? {
   var rows = "", total_worked = 0, total_billed = 0
   for (date, day) in days {
     worked = day.minutes_of(deal.client)
@@ -126,7 +126,7 @@ fn expected_bill(diary: Drawn) -> CommandResult {
   CommandResult { exit_code: if reviews.is_empty() { 0 } else { 1 }, stdout: sections.join("\n") }
 }
 
-fn expect_tables(actual: CommandResult, expected: CommandResult) {
+pub fn expect_tables(actual: CommandResult, expected: CommandResult) {
   expect unpadded(actual.stdout) == unpadded(expected.stdout)
   expect (actual.exit_code, actual.stderr) == (expected.exit_code, expected.stderr)
 }
