@@ -32,18 +32,40 @@ def check(days, worked):
         lines = run("bill", name, "terms").splitlines()
         totals = [line.split()[-1].split(":") for line in lines if line.startswith("Total")]
         assert sum(int(hours) * 60 + int(minutes) for hours, minutes in totals) == worked
+    assert invoice("diary", "rates") == (0, worked * 100, 0)
+
+
+def invoice(diary, rates):
+    """Invoices all time. Returns the exit code, the cents charged and how many days are named as pending."""
+    arguments = [os.environ["PROGRAM"], "invoice", diary, "terms", rates, "0001-01-01..9999-12-31"]
+    result = subprocess.run(arguments, capture_output=True, text=True)
+    totals = [line.split()[-1] for line in result.stdout.splitlines() if line.startswith("Total") and "." in line]
+    return result.returncode, sum(int(total.replace(".", "")) for total in totals), result.stderr.count("is pending")
 
 
 def check_held(day, reason):
     pathlib.Path("held").write_text(f"2027-01-04\n{day}")
     result = subprocess.run([os.environ["PROGRAM"], "bill", "held", "terms"], stdout=subprocess.PIPE, text=True)
     assert (result.returncode, result.stdout.splitlines()[1]) == (1, f"2027-01-04 (line 1): {reason}")
+    assert invoice("held", "rates") == (1, 0, 1)
 
 
 pathlib.Path("terms").write_text("client,step,rounding,minimum\n" + "".join(f"c{n},1,up,\n" for n in range(1440)))
+pathlib.Path("rates").write_text("client,from,rate,cap\n" + "".join(f"c{n},1970-01-01,60,\n" for n in range(1440)))
 
 # Fifty years with no day off.
 check([DAY.format(n % 500, n % 7, n % 11) for n in range(18_263)], 18_263 * 425)
+
+# Fifty years at the highest rate, in a new row every day, so that each month reaches its cap.
+dates = [datetime.date(1970, 1, 1) + datetime.timedelta(n) for n in range(18_262)]
+pathlib.Path("daily").write_text("client,from,rate,cap\n" + "".join(f"c0,{date},10000000,10000000\n" for date in dates[::-1]))
+pathlib.Path("steady").write_text("".join(f"{date}\n9 + c0\n5 .\n" for date in dates))
+assert invoice("steady", "daily") == (0, 600 * 1_000_000_000, 0)
+
+# The same dates, newest first, with a bad line on every other day. So all 500 clients get drafts.
+days = [f"{date}\n9 + c{n // 2 % 500}\n5 {'.?'[n % 2]}\n" for n, date in enumerate(dates[::-1])]
+pathlib.Path("backward").write_text("".join(days))
+assert invoice("backward", "rates") == (1, 9131 * 48_000, 9131)
 
 # A month with another client every minute.
 busy_day = "".join(f"{n // 60 % 12 or 12}:{n % 60:02}{'ap'[n // 720]} + c{n}\n" for n in range(1440))
