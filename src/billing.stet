@@ -16,6 +16,16 @@ pub data DayBill { page: Page, status: Status }
 
 pub fn NoTerms.reason(self) -> Text { "line {@line}: {@client} has no terms" }
 
+pub spec fn are_billed_twins(one: DayBill, other: DayBill) -> Bool {
+  one.status is :billed(_, _) and other.status is :billed(_, _) and one.page.date == other.page.date
+}
+
+pub spec fn has_no_billed_twins(days: [DayBill]) -> Bool {
+  every j in 0..days.size {
+    every i in 0..j { not are_billed_twins(days[i], days[j]) }
+  }
+}
+
 // Just the clients who have some of the day's minutes are charged, each for their whole total,
 // which is rounded once by their own terms.
 spec fn is_fair(timeline: Timeline, terms: Map<Text, Terms>, charges: Map<Text, Charge>) -> Bool {

@@ -28,12 +28,21 @@ fn pending_dates(found: [Pending], client: Text, rates: Rates, period: Period) -
 
 // `days` is the whole diary, in its own order.
 pub fn prepare(days: [DayBill], rates: Rates, period: Period, chosen: Text?) -> Batch {
+  proved require billing.has_no_billed_twins(days)
+
+  // An invoice has the period's part of the client's days, as they're priced for the whole diary.
+  claim every invoice in result.invoices {
+    timesheet.by_client(days).get(invoice.client) is some(sheet)
+      and invoice.days
+        == pricing.price(invoice.client, sheet.days, rates).filter(day => period.has(day.work.date))
+  }
+
   counting = pending.find(days, rates).filter(day => match chosen {
     some(client) => day.counts_for(client, rates, period)
     none => day.counts_for_anyone(rates, period)
   })
 
-  sheets = timesheet.gather(timesheet.in_date_order(days))
+  sheets = timesheet.by_client(days)
   var invoices = List<Invoice>()
   for client in sheets.keys().sorted() {
     if chosen is some(only) and client != only { continue }
@@ -48,6 +57,34 @@ pub fn prepare(days: [DayBill], rates: Rates, period: Period, chosen: Text?) -> 
   }
 
   Batch { invoices, pending: counting }
+}
+
+// Cutting a period in two never changes the money, and nor does choosing a client.
+pub proof fn a_day_has_one_amount(
+  days: [DayBill],
+  rates: Rates,
+  periods: (Period, Period),
+  chosen: (Text?, Text?),
+  one: Invoice,
+  other: Invoice,
+) {
+  require billing.has_no_billed_twins(days) and one.client == other.client
+  require prepare(days, rates, periods.0, chosen.0).invoices.has(one)
+  require prepare(days, rates, periods.1, chosen.1).invoices.has(other)
+
+  // `prepare` made these same calls, so this leaves out no case.
+  require timesheet.by_client(days) returns _
+  require pricing.price(one.client, timesheet.by_client(days)[one.client].days, rates) returns _
+
+  claim every day in one.days {
+    if periods.1.has(day.work.date) { other.days.has(day) }
+  }
+
+  claim every day in one.days {
+    every twin in other.days {
+      if twin.work.date == day.work.date { twin == day }
+    }
+  }
 }
 
 type Row = List<Text>

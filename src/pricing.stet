@@ -1,12 +1,41 @@
 // Prices a client's days, at each day's rate and within each month's cap.
-import time { YearMonth }
+import time { Date, YearMonth }
 import ./rates { Money, Price, Rate, Rates }
 import ./timesheet { Workday }
 
 // `amount` is what's charged, which is less than `full` if the cap reduced it.
 pub data PricedDay { work: Workday, rate: Rate, full: Money, amount: Money }
 
-fn full_amount(minutes: Int, hourly: Price) -> Money {
+// It's to the nearest cent, and half a cent goes up.
+spec fn is_full_amount(full: Money, minutes: Int, hourly: Price) -> Bool {
+  -30 < 60 * full.units - minutes * hourly.units <= 30
+}
+
+spec fn PricedDay.cents_in(self, month: YearMonth) -> Int {
+  if @work.date.year == month.year and @work.date.month == month.month { @amount.units } else { 0 }
+}
+
+spec fn PricedDay.cents_before(self, date: Date) -> Int {
+  if @work.date < date { @cents_in(YearMonth { year: date.year, month: date.month }) } else { 0 }
+}
+
+// The cents that were charged for the earlier dates of this date's month.
+spec fn charged_before(days: [PricedDay], date: Date) -> Int {
+  days.sum(day => day.cents_before(date))
+}
+
+pub spec fn is_rightly_priced(day: PricedDay, client: Text, rates: Rates, used: Int) -> Bool {
+  rates.in_force(client, day.work.date) == day.rate
+    and is_full_amount(day.full, day.work.charge.billed, day.rate.hourly)
+    and day.amount.units == match day.rate.cap {
+      some(cap) => max(0, min(day.full.units, cap.units - used))
+      none => day.full.units
+    }
+}
+
+fn full_amount(minutes: Size, hourly: Price) -> Money {
+  claim is_full_amount(result, minutes, hourly) and result >= 0
+
   rate: Money = hourly
   rate.mul_div(minutes, 60, :half_up) else panic("a day is billed as less than 48 hours")
 }
@@ -19,11 +48,47 @@ fn within_cap(full: Money, cap: Price?, used: Money) -> Money {
 // `days` has all of the client's billed days in order of date, and not just a period's, so that no
 // amount depends on the period. A day with no rate is left out.
 pub fn price(client: Text, days: [Workday], rates: Rates) -> List<PricedDay> {
+  proved require timesheet.is_in_order(days)
+  claim result.map(day => day.work)
+    == days.filter(work => rates.in_force(client, work.date) is not none)
+  claim every j in 0..result.size {
+    every i in 0..j { result[i].work.date < result[j].work.date }
+  }
+
+  claim every day in result {
+    is_rightly_priced(day, client, rates, charged_before(result, day.work.date))
+  }
+
+  // Nobody pays more than the day's time is worth, or is paid for it.
+  claim every day in result { 0 <= day.amount <= day.full }
+
+  // No day's charge takes its month past the cap in force that day.
+  claim every day in result {
+    if day.amount > 0 and rates.in_force(client, day.work.date)?.cap is some(cap) {
+      charged_before(result, day.work.date) + day.amount.units <= cap.units
+    }
+  }
+
   var priced = List<PricedDay>(), used_by_month = Map<YearMonth, Money>()
-  for work in days {
+  for at, work in days {
+    invariant every month: YearMonth {
+      (used_by_month.get(month)?.units else 0) == priced.sum(day => day.cents_in(month))
+    }
+
+    invariant every day in priced { at > 0 and day.work.date <= days[at - 1].date }
+    invariant every day in priced {
+      is_rightly_priced(day, client, rates, charged_before(priced, day.work.date))
+    }
+
     rate = rates.in_force(client, work.date) else continue
     full = full_amount(work.charge.billed, rate.hourly)
     edit used = used_by_month.get_or_insert(work.date.year_month(), 0)
+    proof sum_same(
+      priced,
+      day => day.cents_before(work.date),
+      day => day.cents_in(work.date.year_month()),
+    )
+    prove used.units == charged_before(priced, work.date)
     amount = within_cap(full, rate.cap, used)
     used += amount
     priced.push(PricedDay { work, rate, full, amount })

@@ -9,16 +9,36 @@ pub type Price = Money where 0 <= it <= 10_000_000
 // `cap` is the most to charge in a calendar month.
 pub data Rate { from: Date, hourly: Price, cap: Price? = none }
 
-// Each client's rates are in order of date.
 pub type Rates { pub readonly by_client: Map<Text, List<Rate>> }
+  claim every _, theirs in @by_client { is_in_order(theirs) }
+
+spec fn is_in_order(rates: [Rate]) -> Bool {
+  every j in 0..rates.size {
+    every i in 0..j { rates[i].from < rates[j].from }
+  }
+}
+
+spec fn Rates.lists(self, client: Text, rate: Rate) -> Bool {
+  @by_client.get(client) is some(theirs) and theirs.has(rate)
+}
 
 pub fn Rates.in_force(self, client: Text, date: Date) -> Rate? {
+  // It's the latest of the client's rates that has begun, and is none only if none has.
+  claim if result is some(found) { @lists(client, found) and found.from <= date }
+  claim every rate: Rate {
+    if @lists(client, rate) and rate.from <= date {
+      result is some(found) and (rate == found or rate.from < found.from)
+    }
+  }
+
   theirs = try @by_client.get(client)
   begun = theirs.partition_point(rate => rate.from <= date)
   theirs[..begun].last()
 }
 
 pub fn Rates.has_cap(self, client: Text) -> Bool {
+  claim result == any rate: Rate { @lists(client, rate) and rate.cap is not none }
+
   @by_client.get(client) is some(theirs) and theirs.any(rate => rate.cap is not none)
 }
 
@@ -68,7 +88,13 @@ pub fn parse(text: Str, terms: Map<Text, Terms>) -> Rates {
   }
 
   var by_client = Map<Text, List<Rate>>()
-  for row in rows.sorted_by(row => row.from.date) {
+  by_date = rows.sorted_by(row => row.from.date)
+  for at, row in by_date {
+    invariant every _, listed in by_client { is_in_order(listed) }
+    invariant every _, listed in by_client {
+      every earlier in listed { at > 0 and earlier.from <= by_date[at - 1].from.date }
+    }
+
     rate = Rate { from: row.from.date, hourly: row.rate.price, cap: row.cap?.price }
     if not terms.has(row.client) { fail BadRates { message: "\"{row.client}\" has no terms" } }
     edit theirs = by_client.get_or_insert(row.client, [])

@@ -13,6 +13,12 @@ type Row = List<Text>
 // One client's part of a billed day.
 pub data Workday { date: time.Date, intervals: List<Interval>, charge: Charge }
 
+pub spec fn is_in_order(days: [Workday]) -> Bool {
+  every j in 0..days.size {
+    every i in 0..j { days[i].date < days[j].date }
+  }
+}
+
 pub type Sheet { pub readonly days: List<Workday> = [], worked: Int = 0, billed: Int = 0 }
   // A total adds up the days as they were rounded, and isn't rounded again.
   claim @worked == @days.sum(day => day.charge.worked)
@@ -24,7 +30,7 @@ fn Sheet.add(edit self, take day: Workday) {
   @days.push(day)
 }
 
-spec fn workday(day: DayBill, client: Text) -> Workday? {
+pub spec fn workday(day: DayBill, client: Text) -> Workday? {
   :billed(timeline, charges) = day.status else return none
   intervals = timeline.intervals.filter(interval => interval.task.party == :client(client))
   Workday { date: day.page.date, intervals, charge: try charges.get(client) }
@@ -40,7 +46,7 @@ spec fn has_sheet(sheets: Map<Text, Sheet>, client: Text, days: [DayBill]) -> Bo
   }
 }
 
-pub fn gather(days: [DayBill]) -> Map<Text, Sheet> {
+fn gather(days: [DayBill]) -> Map<Text, Sheet> {
   claim every client: Text { has_sheet(result, client, days) }
 
   var sheets = Map<Text, Sheet>()
@@ -142,10 +148,61 @@ fn review_section(days: [DayBill]) -> Text? {
   section
 }
 
-pub fn in_date_order(days: [DayBill]) -> List<DayBill> {
+fn in_date_order(days: [DayBill]) -> List<DayBill> {
   claim every day: DayBill { result.count(it => it == day) == days.count(it => it == day) }
 
   days.sorted_by(day => day.page.date)
+}
+
+// Each client's sheet has just the days that they are charged for, in order of date.
+pub fn by_client(days: [DayBill]) -> Map<Text, Sheet> {
+  proved require billing.has_no_billed_twins(days)
+  claim every _, sheet in result { is_in_order(sheet.days) }
+  claim every client, sheet in result {
+    every work in sheet.days {
+      any day in days { workday(day, client) == work }
+    }
+  }
+
+  claim every client: Text {
+    every day in days {
+      if workday(day, client) is some(work) {
+        result.get(client) is some(sheet) and sheet.days.has(work)
+      }
+    }
+  }
+
+  by_date = in_date_order(days)
+  prove is_permutation(by_date, days)
+  prove every j in 0..by_date.size {
+    every i in 0..j { by_date[i].page.date <= by_date[j].page.date }
+  }
+
+  proof permutation_all_pairs(
+    by_date,
+    days,
+    (one, other) => not billing.are_billed_twins(one, other),
+  )
+  prove billing.has_no_billed_twins(by_date)
+  prove every day in by_date { days.has(day) }
+  prove every day in days { by_date.has(day) }
+  sheets = gather(by_date)
+  prove every client, sheet in sheets { is_in_order(sheet.days) } by {
+    workdays_keep_order(by_date, client)
+  }
+
+  sheets
+}
+
+proof fn workdays_keep_order(days: [DayBill], client: Text) {
+  require billing.has_no_billed_twins(days)
+  require every j in 0..days.size {
+    every i in 0..j { days[i].page.date <= days[j].page.date }
+  }
+
+  claim is_in_order(days.filter_map(day => workday(day, client)))
+
+  if days.size > 0 { workdays_keep_order(days[..days.size - 1], client) }
 }
 
 pub fn text(days: [DayBill], terms: Map<Text, Terms>) -> Text {
