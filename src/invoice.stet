@@ -4,6 +4,7 @@ import time { Date }
 import unicode
 import ./billing { DayBill }
 import ./clock { length_text }
+import ./marks
 import ./pending { Pending }
 import ./period { Period }
 import ./pricing { PricedDay }
@@ -17,13 +18,70 @@ pub data Invoice { client: Text, days: List<PricedDay>, pending: List<Date> }
 // `pending` has each day that counts for the chosen client, or else for anyone.
 pub data Batch { invoices: List<Invoice>, pending: List<Pending> }
 
+spec fn is_covered(client: Text, chosen: Text?) -> Bool { chosen is none or chosen == client }
+
+spec fn is_clear(days: [DayBill], rates: Rates, period: Period, chosen: Text?) -> Bool {
+  every client: Text {
+    every at in 0..days.size {
+      if is_covered(client, chosen) { not pending.counts(days, at, client, rates, period) }
+    }
+  }
+}
+
+fn pending_days(days: [DayBill], rates: Rates, period: Period, chosen: Text?) -> List<Pending> {
+  claim result.is_empty() == is_clear(days, rates, period, chosen)
+  claim every client: Text, date: Date {
+    if is_covered(client, chosen) {
+      pending.lists(result, date, client, rates, period)
+        == pending.date_counts(days, date, client, rates, period)
+    }
+  }
+
+  pending.find(days, rates).filter(day => match chosen {
+    some(client) => day.counts_for(client, rates, period)
+    none => day.counts_for_anyone(rates, period)
+  })
+}
+
 fn pending_dates(found: [Pending], client: Text, rates: Rates, period: Period) -> List<Date> {
+  claim every date: Date {
+    result.has(date) == pending.lists(found, date, client, rates, period)
+  }
+
   var dates = List<Date>()
   for day in found {
     if day.counts_for(client, rates, period) and dates.last() != day.date { dates.push(day.date) }
   }
 
   dates
+}
+
+// The day is on the invoice, as `bill` has it for that client.
+spec fn Invoice.shows(self, day: DayBill) -> Bool {
+  any priced in @days { timesheet.workday(day, @client) == priced.work }
+}
+
+spec fn Invoice.has_only_its_own(self, days: [DayBill], period: Period) -> Bool {
+  every priced in @days {
+    period.has(priced.work.date)
+      and any day in days { timesheet.workday(day, @client) == priced.work }
+  }
+}
+
+spec fn is_due(day: DayBill, client: Text, rates: Rates, period: Period) -> Bool {
+  period.has(day.page.date)
+    and timesheet.workday(day, client) is not none
+    and rates.in_force(client, day.page.date) is not none
+}
+
+// For a held day, that's all that can be known.
+spec fn may_have_time(day: DayBill, client: Text) -> Bool {
+  if day.status is :billed(_, charges) {
+    charges.has(client)
+  } else {
+    day.page.bad_lines.size > 0
+      or any entry in day.page.entries { marks.names_party(entry.mark, :client(client)) }
+  }
 }
 
 // `days` is the whole diary, in its own order.
@@ -37,17 +95,85 @@ pub fn prepare(days: [DayBill], rates: Rates, period: Period, chosen: Text?) -> 
         == pricing.price(invoice.client, sheet.days, rates).filter(day => period.has(day.work.date))
   }
 
-  counting = pending.find(days, rates).filter(day => match chosen {
-    some(client) => day.counts_for(client, rates, period)
-    none => day.counts_for_anyone(rates, period)
-  })
+  // Each client with a priced day in the period gets it on an invoice, unless another was chosen.
+  claim every client: Text {
+    every day in days {
+      if is_covered(client, chosen) and is_due(day, client, rates, period) {
+        any invoice in result.invoices { invoice.client == client and invoice.shows(day) }
+      }
+    }
+  }
 
+  // Nobody is sent time that isn't theirs, or isn't in the period.
+  claim every invoice in result.invoices {
+    is_covered(invoice.client, chosen) and invoice.has_only_its_own(days, period)
+  }
+
+  // An invoice's pending dates are those of the days that count for its client.
+  claim every invoice in result.invoices {
+    every date: Date {
+      invoice.pending.has(date) == pending.date_counts(days, date, invoice.client, rates, period)
+    }
+  }
+
+  // The consultant never sends a final invoice that lacks a day of its period.
+  claim every invoice in result.invoices {
+    every day in days {
+      if invoice.pending.is_empty()
+          and period.has(day.page.date)
+          and may_have_time(day, invoice.client) {
+        invoice.shows(day)
+      }
+    }
+  }
+
+  // The run is clear only if no day counts, even for a client who gets no invoice.
+  claim result.pending.is_empty() == is_clear(days, rates, period, chosen)
+
+  counting = pending_days(days, rates, period, chosen)
   sheets = timesheet.by_client(days)
+  clients = sheets.keys().sorted()
+  prove every client, _ in sheets { clients.has(client) }
   var invoices = List<Invoice>()
-  for client in sheets.keys().sorted() {
+  for at, client in clients {
+    invariant every invoice in invoices { is_covered(invoice.client, chosen) }
+    invariant every invoice in invoices { invoice.has_only_its_own(days, period) }
+    invariant every invoice in invoices {
+      every date: Date {
+        invoice.pending.has(date) == pending.lists(counting, date, invoice.client, rates, period)
+      }
+    }
+
+    invariant every i in 0..at {
+      every day in days {
+        if is_covered(clients[i], chosen) and is_due(day, clients[i], rates, period) {
+          any invoice in invoices { invoice.client == clients[i] and invoice.shows(day) }
+        }
+      }
+    }
+
+    invariant every invoice in invoices {
+      every day in days {
+        if is_due(day, invoice.client, rates, period) { invoice.shows(day) }
+      }
+    }
+
     if chosen is some(only) and client != only { continue }
-    priced =
-      pricing.price(client, sheets[client].days, rates).filter(day => period.has(day.work.date))
+    all_priced = pricing.price(client, sheets[client].days, rates)
+    prove every day in all_priced { sheets[client].days.has(day.work) }
+    prove every work in sheets[client].days {
+      if rates.in_force(client, work.date) is not none {
+        any day in all_priced { day.work == work }
+      }
+    }
+
+    priced = all_priced.filter(day => period.has(day.work.date))
+    prove every day in days {
+      if is_due(day, client, rates, period) {
+        any it in priced { timesheet.workday(day, client) == it.work }
+      }
+    }
+
     if priced.is_empty() { continue }
     invoices.push(Invoice {
       client,

@@ -102,7 +102,7 @@ pub spec fn lead_to(entries: [Entry], minutes: [Minute], timeline: Timeline) -> 
     }
 }
 
-spec fn names_party(mark: Mark, party: Party) -> Bool {
+pub spec fn names_party(mark: Mark, party: Party) -> Bool {
   mark == :resume_named(party)
     or (mark is :start(task) | :interrupt(task) | :correct(_, task) and task.party == party)
 }
