@@ -82,11 +82,6 @@ spec fn Pending.stands_for(self, date: Date) -> Bool {
 fn Pending.stands_in(self, period: Period) -> Bool {
   claim result == any date: Date { @stands_for(date) and period.has(date) }
 
-  spec first = if @date < period.first { period.first } else { @date }
-  prove every date: Date {
-    if @stands_for(date) and period.has(date) { @stands_for(first) and period.has(first) }
-  }
-
   match @scope {
     :only(_) => period.has(@date)
     :everyone(none) => @date <= period.last

@@ -83,11 +83,6 @@ pub fn price(client: Text, days: [Workday], rates: Rates) -> List<PricedDay> {
     rate = rates.in_force(client, work.date) else continue
     full = full_amount(work.charge.billed, rate.hourly)
     edit used = used_by_month.get_or_insert(work.date.year_month(), 0)
-    proof sum_same(
-      priced,
-      day => day.cents_before(work.date),
-      day => day.cents_in(work.date.year_month()),
-    )
     prove used.units == charged_before(priced, work.date)
     amount = within_cap(full, rate.cap, used)
     used += amount
