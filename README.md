@@ -1,13 +1,14 @@
 # timesheet
-Reads a consultant's diary shorthand, untangles its interruptions and corrections, and prints each client's billable time beside the diary lines that it came from. It replaces the Python reader in legacy/diary.py, and calls that code, in a sandbox, to compare with it and to write diaries.
+Reads a consultant's diary shorthand, untangles its interruptions and corrections, and prints each client's billable time beside the diary lines that it came from, or an invoice for a period. It replaces the Python reader in legacy/diary.py, and calls that code, in a sandbox, to compare with it and to write diaries.
 
 Build it with `stet build`, which needs Python 3.11 and a C compiler. Keep tmp/main.foreign beside tmp/main.
 
     tmp/main bill example/diary.txt example/terms.csv    # prints example/timesheets.txt
     tmp/main compare example/diary.txt                   # where the old reader differs
     tmp/main rewrite example/diary.txt --hours 7-19      # the diary, from the old writer
+    tmp/main invoice example/diary.txt example/terms.csv example/rates.csv 2027-01
 
-No command changes a file. The exit code is 0 if all is well, 1 if a day is held for review or the readers differ, 2 for arguments or files that can't be used, and 3 if the Python code or the output failed. Stet's runtime sets three more: 141, with no message, if a pipe is closed early, as by `| head`; 101 if Python's process dies; and 2 if main.foreign is missing, even for `bill`.
+No command changes a file. The exit code is 0 if all is well, 1 if a day is held for review, a pending day counts or the readers differ, 2 for arguments or files that can't be used, and 3 if the Python code or the output failed. Stet's runtime sets three more: 141, with no message, if a pipe is closed early, as by `| head`; 101 if Python's process dies; and 2 if main.foreign is missing, even for `bill`.
 
 ## The shorthand
 A date such as `2027-01-04`, alone on its line, begins a day. Each later line is a time and a mark, apart from blank lines and comments, which begin with `#`.
@@ -36,6 +37,46 @@ A CSV file has a row for each client. `step` is in minutes, `rounding` is `up`, 
     acme,15,up,
     bolt,6,nearest,30
 
+## Invoices
+`invoice DIARY TERMS RATES PERIOD` reads the whole diary as `bill` does, and prints an invoice and its timesheet for each client with a priced day in the period. PERIOD is a month, `2027-01`, or a range with both ends included, `2027-01-04..2027-01-15`. `--client NAME` limits the run to one client.
+
+RATES is a CSV file, such as example/rates.csv. A row is in force from its date until that client's next, and rows may be in any order. `rate` is for an hour, and `cap` is the most to charge in a calendar month, or empty. Both are plain numbers from 0 to 10000000, with two decimals at most. Each client in it needs terms.
+
+    client,from,rate,cap
+    acme,2026-01-01,150,
+    bolt,2026-01-01,180,
+    bolt,2027-01-05,200,400
+    crane,2026-01-01,92.50,
+
+A day's full amount is its billed minutes at that day's rate, to the nearest cent, and half a cent goes up. It's charged that, or what's left of the cap in force that day if that's less. Whatever was charged earlier in the month uses up the cap, even outside the period. So this command:
+
+    tmp/main invoice example/diary.txt example/terms.csv example/rates.csv 2027-01 --client bolt --hours 7-19
+
+prints:
+
+    Invoice for bolt, 2027-01-01 to 2027-01-31
+    Date        Billed    Rate  Amount
+    2027-01-04    0:30  180.00   90.00
+    2027-01-05    2:00  200.00  310.00  capped from 400.00
+    Total         2:30          400.00
+
+    Timesheet for bolt, rounded to the nearest 6 minutes, and at least 0:30 a day
+    2027-01-04  10:15-10:25  0:10  lines 4-5    outage call
+    2027-01-04  10:32-10:50  0:18  lines 6-7    outage call
+    2027-01-04  worked       0:28  billed 0:30
+    2027-01-05  09:00-11:00  2:00  lines 14-15  post-mortem
+    2027-01-05  worked       2:00  billed 2:00
+    Total       worked       2:28  billed 2:30
+
+Some days are *pending*, which means that they're left out and use none of the cap:
+- A held day, for each client whom its marks name.
+- A day with time for a client who has no rate in force, for that client alone.
+- A day with a bad line, for every client. That line may be a mistyped date, so the day also stands for every later date before the next later one that's written below it, or for all later dates if there is none.
+
+A pending day *counts* if it stands for a date in the period or, where any of the client's rows has a cap, an earlier date in the period's first month. The client's invoice is then a `Draft invoice`, and lists the day's date after `Pending:`. Standard error gives the reason, and the exit code is 1. Without `--hours`, the example's 2027-01-05 is held, so bolt's invoice is a draft.
+
+The rule for a bad line has a limit: it takes the mistyped date to be in order. If the date that was meant is earlier than the day above it, or isn't before the next later date below it, an invoice for that date can lack the day and not be a draft. And a slip that makes another real date, such as the wrong year, isn't a bad line at all. `bill` shows every bad line, whatever its date.
+
 ## How sure it is
 **Proved,** from the parsed diary to what each timesheet holds:
 - No minute of a day belongs to two clients, and a date that's written twice isn't billed.
@@ -52,6 +93,16 @@ A CSV file has a row for each client. `step` is in minutes, `rounding` is `up`, 
 
 Those proofs begin after the diary, the terms and `--hours` are parsed. Apart from the last, they stop before anything is turned into text. That each command passes on what it read, and prints what it gets back, is only tested.
 
+**Proved of `invoice`,** from the parsed files to what each invoice holds:
+- A day's rate is the latest of its client's that has begun. Its full amount is `bill`'s minutes at that rate, to the nearest cent, with half a cent going up. It's charged that or what's left of the cap, whichever is less, and never below zero.
+- No day's charge takes its month past the cap in force that day, counting the days before the period too.
+- A day's amount is the same in every period that has it, with or without `--client`.
+- Each billed day of the period that has time and a rate for a client is on their invoice, once and with `bill`'s minutes, unless `--client` names someone else. An invoice has no other day, and no other client's time.
+- An invoice's pending dates are just those of the days that count for its client. If it has none, every day that's dated in its period and has time for that client is on it, and no held day there names them or has a bad line.
+- The run finds a pending day to report just when one counts, for the chosen client or else for anyone.
+
+The printed invoice is only tested, which includes its totals, its timesheet and the word `Draft`. So are standard error, and reading the rates and the period.
+
 **Proved of `compare`,** whatever the old reader answers:
 - It finds that the readers agree on a diary only if both read every day, and gave each minute the same client and note.
 - Given both readers' intervals for a day, it picks out just those that one of them lacks. Printing them under the right day, with the right lines, is only tested, and so is that equal days count as agreeing.
@@ -60,4 +111,4 @@ Those proofs begin after the diary, the terms and `--hours` are parsed. Apart fr
 
 **Only tested:** parsing; the wording, numbers and order of all that's printed, including the table of billed days; which client a held day is blamed on if several have no terms, and which line and mistake if it's held for another reason; the exit codes, of which 101 and the one for a missing main.foreign were only tried by hand; that no input causes a panic; and the Python code.
 
-The tests draw diaries of several days, with notes, comments, every kind of time, mistakes, `--hours` and varied terms (src/drawn.tests). They compare each command's whole output and exit code with a slow model's (src/slow_reader.tests and src/printed.tests), apart from the widths of columns, which rest on examples. The scripts in test/ run fifty years of diary through each command.
+The tests draw diaries of several days, with notes, comments, every kind of time, mistakes, `--hours` and varied terms (src/drawn.tests), and for `invoice`, rates and periods. They compare each command's whole output and exit code with a slow model's (src/slow_reader.tests, src/printed.tests and src/slow_invoice.tests), apart from the widths of columns, which rest on examples. The scripts in test/ run fifty years of diary through each command.
