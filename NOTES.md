@@ -1,7 +1,7 @@
 # Notes
 
 ## Open questions about the spec
-1. A day with a bad line "stands for every later date before the next one written below it". What if the date just below it is the same or an earlier one, as when a forgotten day was added there? `invoice` passes over such dates, and stops at the first *later* date below. The other reading would have the day stand only for itself, and so could send a final invoice that lacks a day. The two agree on a diary that's in order.
+1. Is a weekend premium inside the monthly cap, or on top of it? A weekend day is to be charged what it was before "plus that percentage of it", which can take its month past the cap, and rule 10 forbids that. `invoice` keeps the rule, so the cap limits a day's amount with its premium, and the premium uses up the cap for later days. At 100 an hour, 50 percent and a cap of 1000, an eight-hour Saturday is charged 1000.00 and not 1200.00, and the Monday after it nothing. The two agree wherever the cap isn't passed.
 
 ## Rules that must always hold
 1. No minute belongs to two clients.
@@ -15,6 +15,9 @@
 9. A day's amount is the same in every period that has it, with or without `--client`.
 10. No day's charge takes its month past the cap in force that day.
 11. An invoice that isn't a draft has every day of its period with time for that client, at `bill`'s minutes, and no other client's time. README.md gives the limit for a mistyped date.
+12. Only a Saturday or a Sunday ever carries a premium, and only by its own client's row that's in force that day.
+13. A premium never changes the minutes that are billed.
+14. With no `weekend` column, or only 0 or nothing in it, a day is charged just its minutes at its rate, within the cap, and its row says nothing of weekends.
 
 ## Other rules that a user would notice
 - The marks and the rounding terms are those in README.md.
@@ -45,6 +48,8 @@
 - A rate or a cap is digits, with or without a point and one or two more, so `.5`, `5.`, `+5`, `1e3` and `1.500` are refused. A cap of 0 is a cap. Dates in the rates and the period are written in full, as `2027-01-04` is.
 - All of the rates are checked, even with `--client`. As in the terms, spaces around a cell, blank rows and other columns are ignored.
 - A day that had no cap still uses up one that begins later in its month. A period that covers part of a month has the whole month's cap.
+- A weekend percentage may have leading zeros, so `050` is shown as `weekend +50%`. A column that's headed `Weekend` or `weekends` is one of the other columns, and is ignored.
+- A weekend row that the cap reduced has both remarks, as in `capped from 1200.00  weekend +50%`. The amount that it's capped from includes the premium.
 - A day that's rounded down to nothing still needs a rate.
 - A day that's held for one client's missing terms is pending for everyone whom its marks name, including that client. `< acme` and `~ 20 acme` name acme, and a note doesn't. A held day that names no client and has no bad line is pending for nobody.
 - Where a date is written twice, each part is pending for the clients whom its own marks name. A part with a bad line is pending for every client, though its reason is the repeated date.
