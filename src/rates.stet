@@ -1,13 +1,15 @@
-// Each client's dated rates and monthly caps, and the CSV file that lists them.
+// Each client's dated rates, monthly caps and weekend premiums, and the CSV file that lists them.
 import csv
 import time { Date }
 import ./terms { Terms }
 
 pub type Money = Decimal(2)
 pub type Price = Money where 0 <= it <= 10_000_000
+pub type Percent = Int where 0 <= it <= 200
 
-// `cap` is the most to charge in a calendar month.
-pub data Rate { from: Date, hourly: Price, cap: Price? = none }
+// `cap` is the most to charge in a calendar month, and `weekend` is the premium for a Saturday or a
+// Sunday.
+pub data Rate { from: Date, hourly: Price, cap: Price? = none, weekend: Percent = 0 }
 
 pub type Rates { pub readonly by_client: Map<Text, List<Rate>> }
   claim every _, theirs in @by_client { is_in_order(theirs) }
@@ -77,15 +79,36 @@ PlainDate is FromText {
   fn read(text: Str) -> PlainDate? { PlainDate { date: try Date.parse(text) } }
 }
 
-data Row { client: Text, from: PlainDate, rate: PlainPrice, cap: PlainPrice? }
+// A whole number's own reader would also take a sign, or 5.0.
+type PlainPercent { percent: Percent }
+
+PlainPercent is Shown {
+  fn text(self) -> Text { "{@percent}" }
+}
+
+PlainPercent is FromText {
+  misfit = "must be a percentage from 0 to 200, in digits alone"
+
+  fn read(text: Str) -> PlainPercent? {
+    PlainPercent { percent: try Percent.of(try text.parse_digits(10)) }
+  }
+}
+
+data Row {
+  client: Text,
+  from: PlainDate,
+  rate: PlainPrice,
+  cap: PlainPrice?,
+  weekend: PlainPercent?,
+}
+
 Row is csv.Csv
 
 pub data BadRates { message: Text }
 
 pub fn parse(text: Str, terms: Map<Text, Terms>) -> Rates {
-  rows = csv.decode<Row>(text, ',', csv.RecordOptions { trim_cells: true }) catch e {
-    fail BadRates { message: "{e}" }
-  }
+  options = csv.RecordOptions { allow_missing: ["weekend"], trim_cells: true }
+  rows = csv.decode<Row>(text, ',', options) catch e { fail BadRates { message: "{e}" } }
 
   var by_client = Map<Text, List<Rate>>()
   by_date = rows.sorted_by(row => row.from.date)
@@ -95,7 +118,13 @@ pub fn parse(text: Str, terms: Map<Text, Terms>) -> Rates {
       every earlier in listed { at > 0 and earlier.from <= by_date[at - 1].from.date }
     }
 
-    rate = Rate { from: row.from.date, hourly: row.rate.price, cap: row.cap?.price }
+    rate = Rate {
+      from: row.from.date,
+      hourly: row.rate.price,
+      cap: row.cap?.price,
+      weekend: row.weekend?.percent else 0,
+    }
+
     if not terms.has(row.client) { fail BadRates { message: "\"{row.client}\" has no terms" } }
     edit theirs = by_client.get_or_insert(row.client, [])
     if theirs.last() is some(latest) and latest.from == rate.from {

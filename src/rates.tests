@@ -1,4 +1,5 @@
 const header = "client,from,rate,cap\n"
+const weekend_header = "client,from,rate,cap,weekend\n"
 
 fn read(text: Str) -> Rates {
   parse(text, terms.parse("client,step,rounding,minimum\na,15,up,\nb,6,down,"))
@@ -71,7 +72,7 @@ test "a date is written in full" {
   expect refusal(header + "a,{date},1,").contains("from")
 }
 
-test "every column is required, and so is a rate" {
+test "every column but weekend is required, and so is a rate" {
   expect refusal("client,from,rate\na,2027-01-01,1").contains("cap")
   expect refusal("client,from,rate,capp\n").contains("cap")
   expect refusal(header + "a,2027-01-01,,").contains("rate")
@@ -82,4 +83,46 @@ test "a client has one rate for a date, and has terms" {
   expect refusal(header + "a,2027-01-01,1,\nb,2027-01-01,1,\na,2026-01-01,1,\na,2027-01-01,1,")
     == "a has two rates from 2027-01-01"
   expect refusal(header + "A,2027-01-01,1,") == "\"A\" has no terms"
+}
+
+// Returns the weekend percentage of each of a's rows, in order of date.
+fn percentages(text: Str) -> List<Int> { read(text).by_client["a"].map(rate => Int(rate.weekend)) }
+
+test "a weekend percentage is from 0 to 200" {
+  percent = each(0..=200)
+  expect percentages(weekend_header + "a,2027-01-01,1,,{percent}") == [percent]
+}
+
+test "a weekend percentage may have spaces around it, leading zeros or quotes" {
+  cell = each(" 50 ", "050", "0000000000000000000000050", "\"50\"")
+  expect percentages(weekend_header + "a,2027-01-01,1,,{cell}") == [50]
+}
+
+test "an empty weekend cell is 0, whatever the row before had, and so is a missing column" {
+  rows = "a,2027-01-01,1,,50\n,,,,\na,2027-01-02,1,,\na,2027-01-03,1,, "
+  expect percentages(weekend_header + rows) == [50, 0, 0]
+  expect percentages(header + "a,2027-01-01,1,") == [0]
+}
+
+test "any other weekend value is refused, by the column's name" {
+  cell = each(
+    "50%",
+    "1.5",
+    "-1",
+    "201",
+    "+50",
+    "-0",
+    "50.0",
+    "5e1",
+    "5 0",
+    "1_0",
+    "0x10",
+    "５０",
+    "\"1,5\"",
+    "none",
+    "99999999999999999999",
+  )
+
+  expect refusal(weekend_header + "a,2027-01-01,1,,{cell}")
+    == "weekend: must be a percentage from 0 to 200, in digits alone, on line 2"
 }
