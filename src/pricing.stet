@@ -1,15 +1,23 @@
-// Prices a client's days, at each day's rate and within each month's cap.
+// Prices a client's days, at each day's rate, with any weekend premium, and within each month's
+// cap.
 import time { Date, YearMonth }
-import ./rates { Money, Price, Rate, Rates }
+import ./rates { Money, Percent, Price, Rate, Rates }
 import ./timesheet { Workday }
 
-// `amount` is what's charged, which is less than `full` if the cap reduced it.
+// `full` includes any premium. `amount` is what's charged, which is less if the cap reduced it.
 pub data PricedDay { work: Workday, rate: Rate, full: Money, amount: Money }
 
 // It's to the nearest cent, and half a cent goes up.
-spec fn is_full_amount(full: Money, minutes: Int, hourly: Price) -> Bool {
-  -30 < 60 * full.units - minutes * hourly.units <= 30
+spec fn ordinary_cents(minutes: Int, hourly: Price) -> Int { (minutes * hourly.units + 30) / 60 }
+
+// So is the premium, which is a percentage of those whole cents.
+spec fn is_full_amount(full: Money, work: Workday, rate: Rate) -> Bool {
+  ordinary = ordinary_cents(work.charge.billed, rate.hourly)
+  percent = if is_weekend(work.date) { rate.weekend } else { 0 }
+  -50 < 100 * (full.units - ordinary) - ordinary * percent <= 50
 }
+
+spec fn is_weekend(date: Date) -> Bool { date.weekday() == 6 or date.weekday() == 7 }
 
 spec fn PricedDay.cents_in(self, month: YearMonth) -> Int {
   if @work.date.year == month.year and @work.date.month == month.month { @amount.units } else { 0 }
@@ -26,18 +34,29 @@ spec fn charged_before(days: [PricedDay], date: Date) -> Int {
 
 pub spec fn is_rightly_priced(day: PricedDay, client: Text, rates: Rates, used: Int) -> Bool {
   rates.in_force(client, day.work.date) == day.rate
-    and is_full_amount(day.full, day.work.charge.billed, day.rate.hourly)
+    and is_full_amount(day.full, day.work, day.rate)
     and day.amount.units == match day.rate.cap {
       some(cap) => max(0, min(day.full.units, cap.units - used))
       none => day.full.units
     }
 }
 
-fn full_amount(minutes: Size, hourly: Price) -> Money {
-  claim is_full_amount(result, minutes, hourly) and result >= 0
+fn ordinary_amount(minutes: Size, hourly: Price) -> Money {
+  claim -30 < 60 * result.units - minutes * hourly.units <= 30 and result >= 0
 
   rate: Money = hourly
   rate.mul_div(minutes, 60, :half_up) else panic("a day is billed as less than 48 hours")
+}
+
+fn premium(ordinary: Money, percent: Percent) -> Money {
+  ordinary.mul_div(percent, 100, :half_up) else panic("a day is billed as less than 48 hours")
+}
+
+fn full_amount(work: Workday, rate: Rate) -> Money {
+  claim is_full_amount(result, work, rate) and result >= 0
+
+  ordinary = ordinary_amount(work.charge.billed, rate.hourly)
+  ordinary + premium(ordinary, rate.percent_on(work.date))
 }
 
 fn within_cap(full: Money, cap: Price?, used: Money) -> Money {
@@ -81,7 +100,7 @@ pub fn price(client: Text, days: [Workday], rates: Rates) -> List<PricedDay> {
     }
 
     rate = rates.in_force(client, work.date) else continue
-    full = full_amount(work.charge.billed, rate.hourly)
+    full = full_amount(work, rate)
     edit used = used_by_month.get_or_insert(work.date.year_month(), 0)
     prove used.units == charged_before(priced, work.date)
     amount = within_cap(full, rate.cap, used)

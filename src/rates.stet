@@ -11,6 +11,10 @@ pub type Percent = Int where 0 <= it <= 200
 // Sunday.
 pub data Rate { from: Date, hourly: Price, cap: Price? = none, weekend: Percent = 0 }
 
+pub fn Rate.percent_on(self, date: Date) -> Percent {
+  if date.weekday() >= 6 { @weekend } else { 0 }  // Saturday is 6, and Sunday is 7.
+}
+
 pub type Rates { pub readonly by_client: Map<Text, List<Rate>> }
   claim every _, theirs in @by_client { is_in_order(theirs) }
 
