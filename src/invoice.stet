@@ -215,6 +215,14 @@ pub proof fn a_day_has_one_amount(
 
 type Row = List<Text>
 
+fn remarks(day: PricedDay) -> List<Text> {
+  var found = List<Text>()
+  if day.amount < day.full { found.push("capped from {day.full}") }
+  percent = day.rate.percent_on(day.work.date)
+  if percent > 0 { found.push("weekend +{percent}%") }
+  found
+}
+
 fn row(day: PricedDay) -> Row {
   cells: Row = [
     "{day.work.date}",
@@ -222,7 +230,8 @@ fn row(day: PricedDay) -> Row {
     "{day.rate.hourly}",
     "{day.amount}",
   ]
-  if day.amount < day.full { cells + ["capped from {day.full}"] } else { cells }
+  ending = remarks(day).join("  ")
+  if ending.is_empty() { cells } else { cells + [ending] }
 }
 
 fn Invoice.table(self) -> Text {

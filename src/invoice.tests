@@ -3,13 +3,19 @@ import server/scenarios { CommandResult, run_command }
 import ./main
 
 const terms_file = "client,step,rounding,minimum\nacme,15,up,\nbolt,6,nearest,30\ncrane,15,down,\n"
+const with_weekend = "client,from,rate,cap,weekend"
 
 // In `days` and `rows`, a semicolon ends a line.
-fn run(arguments: Str, days: [Str], rows: Str) -> CommandResult {
+fn run(
+  arguments: Str,
+  days: [Str],
+  rows: Str,
+  header: Str = "client,from,rate,cap",
+) -> CommandResult {
   files: List<(Str, Text)> = [
     ("diary", days.join("; ").replace("; ", "\n")),
     ("terms", terms_file),
-    ("rates", "client,from,rate,cap\n{rows.replace("; ", "\n")}"),
+    ("rates", "{header}\n{rows.replace("; ", "\n")}"),
   ]
 
   var result = CommandResult {}
@@ -281,4 +287,209 @@ test "a period, a client or rates that can't be used stop the run" with scenario
     == refusal("rates: acme has two rates from 2027-01-01")
   expect run("2027-01", days, "acme,4 Jan,100,")
     == refusal("rates: from: must be a date such as 2027-01-04, on line 2")
+}
+
+test "a weekend day's amount and the total include its premium" with scenarios {
+  days = [
+    "2027-01-08; 9 + acme audit; 5 .",
+    "2027-01-09; 9a + acme outage; 10:50a .",
+    "2027-01-10; 2p + acme outage; 3p .",
+    "2027-01-11; 9a + acme audit; 11a .",
+  ]
+  rows = "acme,2026-01-01,150,,50"
+  result = run("2027-01", days, rows, with_weekend)
+  expect result.exit_code == 0 and result.stderr.is_empty()
+  expect result.stdout == """
+    Invoice for acme, 2027-01-01 to 2027-01-31
+    Date        Billed    Rate   Amount
+    2027-01-08    8:00  150.00  1200.00
+    2027-01-09    2:00  150.00   450.00  weekend +50%
+    2027-01-10    1:00  150.00   225.00  weekend +50%
+    2027-01-11    2:00  150.00   300.00
+    Total        13:00          2175.00
+
+    Timesheet for acme, rounded up to 15 minutes
+    2027-01-08  09:00-17:00   8:00  lines 2-3     audit
+    2027-01-08  worked        8:00  billed 8:00
+    2027-01-09  09:00-10:50   1:50  lines 5-6     outage
+    2027-01-09  worked        1:50  billed 2:00
+    2027-01-10  14:00-15:00   1:00  lines 8-9     outage
+    2027-01-10  worked        1:00  billed 1:00
+    2027-01-11  09:00-11:00   2:00  lines 11-12   audit
+    2027-01-11  worked        2:00  billed 2:00
+    Total       worked       12:50  billed 13:00
+
+    """
+}
+
+test "each day's premium is rounded to the cent" with scenarios {
+  days = ["2027-01-09; 9a + acme; 9:10a .", "2027-01-10; 9a + acme; 9:15a ."]
+  rows = "acme,2027-01-01,100.10,,50"
+  result = run("2027-01-09..2027-01-10", days, rows, with_weekend)
+  expect result.exit_code == 0 and result.stderr.is_empty()
+  expect result.stdout == """
+    Invoice for acme, 2027-01-09 to 2027-01-10
+    Date        Billed    Rate  Amount
+    2027-01-09    0:15  100.10   37.55  weekend +50%
+    2027-01-10    0:15  100.10   37.55  weekend +50%
+    Total         0:30           75.10
+
+    Timesheet for acme, rounded up to 15 minutes
+    2027-01-09  09:00-09:10  0:10  lines 2-3
+    2027-01-09  worked       0:10  billed 0:15
+    2027-01-10  09:00-09:15  0:15  lines 5-6
+    2027-01-10  worked       0:15  billed 0:15
+    Total       worked       0:25  billed 0:30
+
+    """
+}
+
+test "a percentage is in force from its row's date until that client's next row" with scenarios {
+  days = [
+    "2027-01-09; 9a + acme; 10a .",
+    "2027-01-10; 9a + acme; 10a .",
+    "2027-01-16; 9a + acme; 10a .",
+  ]
+  rows = "acme,2027-01-16,120,,0; acme,2027-01-01,100,,; acme,2027-01-10,100,,25"
+  result = run("2027-01", days, rows, with_weekend)
+  expect result.exit_code == 0 and result.stderr.is_empty()
+  expect result.stdout == """
+    Invoice for acme, 2027-01-01 to 2027-01-31
+    Date        Billed    Rate  Amount
+    2027-01-09    1:00  100.00  100.00
+    2027-01-10    1:00  100.00  125.00  weekend +25%
+    2027-01-16    1:00  120.00  120.00
+    Total         3:00          345.00
+
+    Timesheet for acme, rounded up to 15 minutes
+    2027-01-09  09:00-10:00  1:00  lines 2-3
+    2027-01-09  worked       1:00  billed 1:00
+    2027-01-10  09:00-10:00  1:00  lines 5-6
+    2027-01-10  worked       1:00  billed 1:00
+    2027-01-16  09:00-10:00  1:00  lines 8-9
+    2027-01-16  worked       1:00  billed 1:00
+    Total       worked       3:00  billed 3:00
+
+    """
+}
+
+test "each client has their own percentage, which is shown even at 0.00" with scenarios {
+  days = ["2028-03-04; 9a + acme; 10a > bolt call; 10:05a <; 11a ~ 10 crane; 11a ."]
+  rows = ",acme,2027-01-01,150,; 200,bolt,2027-01-01,200,; 100,crane,2027-01-01,90,"
+  result = run("2028-03", days, rows, "weekend,client,from,rate,cap")
+  expect result.exit_code == 0 and result.stderr.is_empty()
+  expect result.stdout == """
+    Invoice for acme, 2028-03-01 to 2028-03-31
+    Date        Billed    Rate  Amount
+    2028-03-04    1:45  150.00  262.50
+    Total         1:45          262.50
+
+    Timesheet for acme, rounded up to 15 minutes
+    2028-03-04  09:00-10:00  1:00  lines 2-3
+    2028-03-04  10:05-10:50  0:45  lines 4-5
+    2028-03-04  worked       1:45  billed 1:45
+    Total       worked       1:45  billed 1:45
+
+    Invoice for bolt, 2028-03-01 to 2028-03-31
+    Date        Billed    Rate  Amount
+    2028-03-04    0:30  200.00  300.00  weekend +200%
+    Total         0:30          300.00
+
+    Timesheet for bolt, rounded to the nearest 6 minutes, and at least 0:30 a day
+    2028-03-04  10:00-10:05  0:05  lines 3-4    call
+    2028-03-04  worked       0:05  billed 0:30
+    Total       worked       0:05  billed 0:30
+
+    Invoice for crane, 2028-03-01 to 2028-03-31
+    Date        Billed   Rate  Amount
+    2028-03-04    0:00  90.00    0.00  weekend +100%
+    Total         0:00           0.00
+
+    Timesheet for crane, rounded down to 15 minutes
+    2028-03-04  10:50-11:00  0:10  line 5
+    2028-03-04  worked       0:10  billed 0:00
+    Total       worked       0:10  billed 0:00
+
+    """
+}
+
+test "rates with no weekend column charge no premium" with scenarios {
+  days = ["2027-01-09; 9 + acme; 5 ."]
+  rows = "acme,2027-01-01,100,"
+  result = run("2027-01", days, rows)
+  expect result.exit_code == 0 and result.stderr.is_empty()
+  expect result.stdout == """
+    Invoice for acme, 2027-01-01 to 2027-01-31
+    Date        Billed    Rate  Amount
+    2027-01-09    8:00  100.00  800.00
+    Total         8:00          800.00
+
+    Timesheet for acme, rounded up to 15 minutes
+    2027-01-09  09:00-17:00  8:00  lines 2-3
+    2027-01-09  worked       8:00  billed 8:00
+    Total       worked       8:00  billed 8:00
+
+    """
+}
+
+test "a weekend value that isn't in digits alone stops the run" with scenarios {
+  days = ["2027-01-08; 9 + acme; 5 ."]
+  rows = "acme,2027-01-01,100,,50%"
+  expect run("2027-01", days, rows, with_weekend)
+    == refusal("rates: weekend: must be a percentage from 0 to 200, in digits alone, on line 2")
+}
+
+test "a weekend value over 200 stops the run, even for another client" with scenarios {
+  days = ["2027-01-09; 9 + acme; 5 ."]
+  rows = "acme,2027-01-01,100,,50; bolt,2027-01-01,200,,201"
+  expect run("2027-01 --client acme", days, rows, with_weekend)
+    == refusal("rates: weekend: must be a percentage from 0 to 200, in digits alone, on line 3")
+}
+
+test "a bad line stands for the dates before the next later one, past an earlier date below it"
+    with scenarios {
+  days = [
+    "2027-01-29; 9 + acme; 5 .",
+    "2027-2-1; 9 + bolt; 5 .",
+    "2027-01-12; 9 + acme; 5 .",
+    "2027-02-06; 9a + bolt; 11a .",
+  ]
+  rows = "acme,2027-01-01,100,,; bolt,2027-01-01,200,,10"
+  result = run("2027-02 --client bolt", days, rows, with_weekend)
+  expect result.exit_code == 1
+  expect result.stderr == "timesheet: 2027-01-29 (line 1) is pending: not every line is shorthand\n"
+  expect result.stdout == """
+    Draft invoice for bolt, 2027-02-01 to 2027-02-28
+    Date        Billed    Rate  Amount
+    2027-02-06    2:00  200.00  440.00  weekend +10%
+    Total         2:00          440.00
+    Pending: 2027-01-29
+
+    Timesheet for bolt, rounded to the nearest 6 minutes, and at least 0:30 a day
+    2027-02-06  09:00-11:00  2:00  lines 11-12
+    2027-02-06  worked       2:00  billed 2:00
+    Total       worked       2:00  billed 2:00
+
+    """
+}
+
+test "a weekend row that the cap reduced says so, and still ends with its percentage"
+    with scenarios {
+  days = [
+    "2027-01-02; 9a + acme; 11a .",
+    "2027-01-09; 9 + acme; 3 .",
+    "2027-01-10; 9a + acme; 10a .",
+    "2027-01-11; 9a + acme; 10a .",
+  ]
+  result = run("2027-01", days, "acme,2027-01-01,100,1000,50", with_weekend)
+  expect result.exit_code == 0 and result.stderr.is_empty()
+  expect result.stdout.cut_text("\n\n").0 == """
+    Invoice for acme, 2027-01-01 to 2027-01-31
+    Date        Billed    Rate   Amount
+    2027-01-02    2:00  100.00   300.00  weekend +50%
+    2027-01-09    6:00  100.00   700.00  capped from 900.00  weekend +50%
+    2027-01-10    1:00  100.00     0.00  capped from 150.00  weekend +50%
+    2027-01-11    1:00  100.00     0.00  capped from 100.00
+    Total        10:00          1000.00
+    """
 }
