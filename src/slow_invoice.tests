@@ -7,8 +7,8 @@ import ./drawn { Day, Deal, Drawn, hours_and_minutes }
 import ./printed
 import ./slow_reader { Worked }
 
-data Rate { client: Text, from: Text, hourly: Int, cap: Int? }
-data Books { diary: Drawn, rates: List<Rate> }
+data Rate { client: Text, from: Text, hourly: Int, cap: Int?, weekend: Int? }
+data Books { diary: Drawn, rates: List<Rate>, has_weekend_column: Bool }
 data Request { first: Text, last: Text, client: Text? = none }
 
 const dates: List<Text> = [
@@ -16,10 +16,16 @@ const dates: List<Text> = [
   "2027-01-16", "2027-01-30", "2027-01-31", "2027-02-01", "2027-02-02", "2027-02-28",
 ]
 
+// The Saturdays and Sundays among those, from a calendar.
+const weekend_dates: List<Text> = [
+  "2027-01-02", "2027-01-16", "2027-01-30", "2027-01-31", "2027-02-28",
+]
+
 fn pick<T: Copy>(edit rng: Rng, choices: [T]) -> T { choices[rng.below(choices.size)] }
 
 fn draw_books(edit rng: Rng) -> Books {
   diary = drawn.draw(rng.below(1_000_000_000), dates)
+  has_weekend_column = rng.chance(0.75)
   var rates = List<Rate>()
   for deal in diary.deals {
     var starts = rng.sample(dates, rng.below(4))
@@ -27,16 +33,18 @@ fn draw_books(edit rng: Rng) -> Books {
     for from in starts {
       hourly = pick(edit rng, [0, 30, 10_010, 10_010, 1_000_000_000, rng.below(30_000)])
       cap = pick(edit rng, [0, 10_010, 50_000, rng.below(200_000)])
+      percent = pick(edit rng, [0, 1, 50, 50, 200, rng.below(201)])
       rates.push(Rate {
         client: deal.client,
         from,
         hourly,
         cap: if rng.chance(0.5) { cap } else { none },
+        weekend: if has_weekend_column and rng.chance(0.8) { percent } else { none },
       })
     }
   }
 
-  Books { diary, rates: rng.sample(rates, rates.size) }
+  Books { diary, rates: rng.sample(rates, rates.size), has_weekend_column }
 }
 
 fn draw_request(edit rng: Rng, books: Books) -> Request {
@@ -48,10 +56,17 @@ fn draw_request(edit rng: Rng, books: Books) -> Request {
 fn money(cents: Int) -> Text { "{cents / 100}.{cents / 10 % 10}{cents % 10}" }
 
 fn with_books(books: Books, scene: fn()) {
-  var text = "client,from,rate,cap\n"
+  var text: Text = if books.has_weekend_column {
+    "client,from,rate,cap,weekend\n"
+  } else {
+    "client,from,rate,cap\n"
+  }
+
   for rate in books.rates {
     cap = rate.cap.map(cents => "{money(cents).trim_suffix("0")}") else ""
-    text.add("{rate.client},{rate.from},{money(rate.hourly).trim_suffix(".00")},{cap}\n")
+    text.add("{rate.client},{rate.from},{money(rate.hourly).trim_suffix(".00")},{cap}")
+    weekend = rate.weekend.map(percent => "{percent}") else ""
+    text.add(if books.has_weekend_column { ",{weekend}\n" } else { "\n" })
   }
 
   printed.with_files(books.diary, () => {
@@ -69,7 +84,26 @@ fn Books.rate(self, client: Str, date: Str) -> Rate? {
   @rates.filter(rate => rate.client == client and rate.from <= date).max_by(rate => rate.from)
 }
 
-data Line { date: Text, worked: Worked, billed: Int, hourly: Int, full: Int, amount: Int }
+// `plain` is what the day would be charged if no day had a premium.
+data Line {
+  date: Text,
+  worked: Worked,
+  billed: Int,
+  hourly: Int,
+  percent: Int,
+  plain: Int,
+  full: Int,
+  amount: Int,
+}
+
+fn plus_percent(cents: Int, percent: Int) -> Int {
+  hundredths = cents * percent
+  cents + hundredths / 100 + if hundredths % 100 >= 50 { 1 } else { 0 }
+}
+
+fn Rate.capped(self, cents: Int, used: Int) -> Int {
+  if @cap is some(cap) { max(0, min(cents, cap - used)) } else { cents }
+}
 
 fn Books.lines(self, deal: Deal) -> List<Line> {
   var lines = List<Line>()
@@ -80,10 +114,16 @@ fn Books.lines(self, deal: Deal) -> List<Line> {
     rate = @rate(deal.client, date) else continue
     billed = slow_reader.billed(deal, worked.minutes_of(deal.client))
     sixtieths = billed * rate.hourly
-    full = sixtieths / 60 + if sixtieths % 60 >= 30 { 1 } else { 0 }
-    used = lines.filter(line => line.date[..7] == date[..7]).sum(line => line.amount)
-    amount = if rate.cap is some(cap) { max(0, min(full, cap - used)) } else { full }
-    lines.push(Line { date, worked, billed, hourly: rate.hourly, full, amount })
+    ordinary = sixtieths / 60 + if sixtieths % 60 >= 30 { 1 } else { 0 }
+    month = lines.filter(line => line.date[..7] == date[..7])
+    plain = rate.capped(ordinary, month.sum(line => line.plain))
+
+    // The premium goes on top of that, and is cut only where the month would pass its cap. The
+    // program gets there another way, by applying the cap once.
+    percent = if weekend_dates.has(date) { rate.weekend else 0 } else { 0 }
+    amount = rate.capped(plus_percent(plain, percent), month.sum(line => line.amount))
+    full = plus_percent(ordinary, percent)
+    lines.push(Line { date, worked, billed, hourly: rate.hourly, percent, plain, full, amount })
   }
 
   lines
@@ -129,7 +169,8 @@ fn Books.expected_invoice(self, deal: Deal, request: Request) -> Text? {
     text.add(
       "{line.date} {hours_and_minutes(line.billed)} {money(line.hourly)} {money(line.amount)}"
     )
-    text.add(if line.amount == line.full { "\n" } else { " capped from {money(line.full)}\n" })
+    if line.amount != line.full { text.add(" capped from {money(line.full)}") }
+    text.add(if line.percent == 0 { "\n" } else { " weekend +{line.percent}%\n" })
   }
 
   text.add(
@@ -193,6 +234,22 @@ test "cutting a period in two, or choosing a client, changes no day's row" (seed
   })
 }
 
+fn Books.run_alone(self, request: Request) -> CommandResult {
+  var result = CommandResult {}
+  with_books(self, () => { result = @invoice(request) })
+  result
+}
+
+test "a weekend column with only 0 or nothing in it changes no byte of any invoice" (seed: Int)
+    with scenarios {
+  var rng = random.new(seed)
+  books = Books { ..draw_books(edit rng), has_weekend_column: false }
+  request = draw_request(edit rng, books)
+  rates = books.rates.map(rate => Rate { ..rate, weekend: if rng.chance(0.5) { 0 } else { none } })
+  expect Books { ..books, rates, has_weekend_column: true }.run_alone(request)
+    == books.run_alone(request)
+}
+
 // Without this, a change to the drawing could leave the other tests with little to check.
 test "the drawn invoices are of every kind" {
   var texts = List<Text>()
@@ -204,8 +261,11 @@ test "the drawn invoices are of every kind" {
   }
 
   for words in [
-    "Invoice", "Draft", "capped", "no rate", "no terms", "shorthand", "more than once",
+    "Invoice", "Draft", "capped", "no rate", "no terms", "shorthand", "more than once", "weekend",
   ] {
     expect texts.count(text => text.contains(words)) >= 5
   }
+
+  rows = texts.flat_map(text => text.lines())
+  expect rows.count(row => row.contains("capped") and row.contains("weekend")) >= 5
 }
