@@ -81,6 +81,21 @@ pub fn price(client: Text, days: [Workday], rates: Rates) -> List<PricedDay> {
   // Nobody pays more than the day's time is worth, or is paid for it.
   claim every day in result { 0 <= day.amount <= day.full }
 
+  // Nobody pays above the ordinary amount, except at a weekend, and by their own row for that day.
+  claim every day in result {
+    if day.amount.units > ordinary_cents(day.work.charge.billed, day.rate.hourly) {
+      is_weekend(day.work.date)
+        and rates.in_force(client, day.work.date) is some(rate)
+        and rate.weekend > 0
+    }
+  }
+
+  // Before the cap, a premium never lowers a day's amount, and at most triples it.
+  claim every day in result {
+    ordinary = ordinary_cents(day.work.charge.billed, day.rate.hourly)
+    ordinary <= day.full.units <= 3 * ordinary
+  }
+
   // No day's charge takes its month past the cap in force that day.
   claim every day in result {
     if day.amount > 0 and rates.in_force(client, day.work.date)?.cap is some(cap) {
