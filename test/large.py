@@ -62,6 +62,13 @@ pathlib.Path("daily").write_text("client,from,rate,cap\n" + "".join(f"c0,{date},
 pathlib.Path("steady").write_text("".join(f"{date}\n9 + c0\n5 .\n" for date in dates))
 assert invoice("steady", "daily") == (0, 600 * 1_000_000_000, 0)
 
+# The same days at the highest rate and premium. With no cap, each of Python's Saturdays and Sundays is tripled.
+weekend_days = sum(date.weekday() >= 5 for date in dates)
+for cap, cents in ("", (len(dates) + 2 * weekend_days) * 8_000_000_000), ("10000000", 600 * 1_000_000_000):
+    rows = "".join(f"c0,{date},10000000,{cap},200\n" for date in dates)
+    pathlib.Path("premiums").write_text("client,from,rate,cap,weekend\n" + rows)
+    assert invoice("steady", "premiums") == (0, cents, 0)
+
 # The same dates, newest first, with a bad line on every other day. So all 500 clients get drafts.
 days = [f"{date}\n9 + c{n // 2 % 500}\n5 {'.?'[n % 2]}\n" for n, date in enumerate(dates[::-1])]
 pathlib.Path("backward").write_text("".join(days))
