@@ -48,7 +48,7 @@ RATES is a CSV file, such as example/rates.csv. A row is in force from its date 
     bolt,2027-01-05,200,400
     crane,2026-01-01,92.50,
 
-A day's full amount is its billed minutes at that day's rate, to the nearest cent, and half a cent goes up. It's charged that, or what's left of the cap in force that day if that's less. Whatever was charged earlier in the month uses up the cap, even outside the period. So this command:
+A day's ordinary amount is its billed minutes at that day's rate, to the nearest cent, and half a cent goes up. Its full amount is that plus any weekend premium (see below). It's charged its full amount, or what's left of the cap in force that day if that's less. Whatever was charged earlier in the month uses up the cap, even outside the period. So this command:
 
     tmp/main invoice example/diary.txt example/terms.csv example/rates.csv 2027-01 --client bolt --hours 7-19
 
@@ -67,6 +67,13 @@ prints:
     2027-01-05  09:00-11:00  2:00  lines 14-15  post-mortem
     2027-01-05  worked       2:00  billed 2:00
     Total       worked       2:28  billed 2:30
+
+RATES may also have a `weekend` column, for a premium on Saturdays and Sundays. It's a percentage from 0 to 200, in digits alone, and empty means 0. Any other value, such as `50%`, stops the run. Like the rate, it's in force until that client's next row, so write it again in each new row.
+
+    client,from,rate,cap,weekend
+    acme,2027-01-01,100.10,,50
+
+The premium is that percentage of the day's ordinary amount, to the nearest cent, and half a cent goes up. So with that row, 15 minutes on a Saturday come to 25.03 plus 12.52, which is 37.55. Monday to Friday get no premium, even on a holiday. `Rate` shows the ordinary rate, and `Amount` and the total include the premium. If the percentage is above 0, a weekend day's row ends as in `weekend +50%`, even at 0.00. A premium never takes a month past its cap, and it uses up the cap like any other charge.
 
 Some days are *pending*, which means that they're left out and use none of the cap:
 - A held day, for each client whom its marks name.
@@ -94,14 +101,15 @@ The rule for a bad line has a limit: it takes the mistyped date to be in order. 
 Those proofs begin after the diary, the terms and `--hours` are parsed. Apart from the last, they stop before anything is turned into text. That each command passes on what it read, and prints what it gets back, is only tested.
 
 **Proved of `invoice`,** from the parsed files to what each invoice holds:
-- A day's rate is the latest of its client's that has begun. Its full amount is `bill`'s minutes at that rate, to the nearest cent, with half a cent going up. It's charged that or what's left of the cap, whichever is less, and never below zero.
-- No day's charge takes its month past the cap in force that day, counting the days before the period too.
+- A day's rate is the latest of its client's that has begun. Its ordinary amount is `bill`'s minutes at that rate. Its full amount is the same from Monday to Friday, and on a Saturday or a Sunday adds the `weekend` percentage of that same row. The ordinary amount and the premium are each to the nearest cent, with half a cent going up. It's charged its full amount or what's left of the cap, whichever is less, and never below zero.
+- So no day is charged above its ordinary amount unless it's a Saturday or a Sunday, and its own client's row for that day has a percentage above 0. Stet's library says which day of the week a date is.
+- No day's charge takes its month past the cap in force that day, counting premiums, and the days before the period too.
 - A day's amount is the same in every period that has it, with or without `--client`.
-- Each billed day of the period that has time and a rate for a client is on their invoice, once and with `bill`'s minutes, unless `--client` names someone else. An invoice has no other day, and no other client's time.
+- Each billed day of the period that has time and a rate for a client is on their invoice, once and with `bill`'s minutes whatever its premium, unless `--client` names someone else. An invoice has no other day, and no other client's time.
 - An invoice's pending dates are just those of the days that count for its client. If it has none, every day that's dated in its period and has time for that client is on it, and no held day there names them or has a bad line.
 - The run finds a pending day to report just when one counts, for the chosen client or else for anyone.
 
-The printed invoice is only tested, which includes its totals, its timesheet and the word `Draft`. So are standard error, and reading the rates and the period.
+The printed invoice is only tested, which includes its totals, its timesheet, the word `Draft` and the `weekend` remark. So are standard error, reading the rates and the period, and that a `weekend` column of only 0 or nothing prints the same as no column.
 
 **Proved of `compare`,** whatever the old reader answers:
 - It finds that the readers agree on a diary only if both read every day, and gave each minute the same client and note.
@@ -111,4 +119,4 @@ The printed invoice is only tested, which includes its totals, its timesheet and
 
 **Only tested:** parsing; the wording, numbers and order of all that's printed, including the table of billed days; which client a held day is blamed on if several have no terms, and which line and mistake if it's held for another reason; the exit codes, of which 101 and the one for a missing main.foreign were only tried by hand; that no input causes a panic; and the Python code.
 
-The tests draw diaries of several days, with notes, comments, every kind of time, mistakes, `--hours` and varied terms (src/drawn.tests), and for `invoice`, rates and periods. They compare each command's whole output and exit code with a slow model's (src/slow_reader.tests, src/printed.tests and src/slow_invoice.tests), apart from the widths of columns, which rest on examples. The scripts in test/ run fifty years of diary through each command.
+The tests draw diaries of several days, with notes, comments, every kind of time, mistakes, `--hours` and varied terms (src/drawn.tests), and for `invoice`, rates, premiums and periods. They compare each command's whole output and exit code with a slow model's (src/slow_reader.tests, src/printed.tests and src/slow_invoice.tests), apart from the widths of columns, which rest on examples. The scripts in test/ run fifty years of diary through each command.
