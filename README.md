@@ -91,31 +91,36 @@ The rule for a bad line has a limit: it takes the mistyped date to be in order. 
 - Worked time plus breaks equals the span from the day's first mark to its last.
 - Each stretch of time names a line that began it, and a line that has the time of its end or reaches back to then. Which one, if several do, is only tested.
 - A billed day has one charge for each client who has time in it. That charge is the number of minutes that are theirs, rounded once by their terms, and then raised to their minimum.
-- A day is billed only if its times have exactly one reading. One with more is held for that reason, unless it has a repeated date or a bad line too, and the two readings that are kept for review are its earliest and its latest.
-- No day is billed with more than 10 hours between neighboring marks if either of their times is bare. So none is billed where a time seems to go back by less than two hours from the one above it, and either is bare. A day that's held for a long gap does have one, in its only reading.
+- A day is billed only if its times have exactly one reading. One with more is held for that reason, unless it has a repeated date or a bad line too. The two readings that are kept for review are its earliest and its latest.
+- No day is billed with more than 10 hours between neighboring marks if either of their times is bare. So none is billed where a time seems to go back by less than two hours from the one above it, and either is bare. A day is held for such a gap only if it has one.
 - A day is always billed if its date is written once, its lines are shorthand, it has one reading and no such gap, its marks make sense and end all its work, and each client with time in it has terms.
 - If a day is held for a client's terms, that client has none, and the line that's blamed is the day's first whose mark names them.
 - A client's timesheet holds each day that they're charged for, once, with just their own stretches. Its totals are the sums of those days, and aren't rounded again.
-- The text that `bill` makes has each of those timesheets, and names each day that isn't billed by its date.
+- The text that `bill` makes leaves out no client's timesheet, and gives the date of each day that isn't billed. That a timesheet's rows and totals are written out rightly is only tested.
 
 Those proofs begin after the diary, the terms and `--hours` are parsed. Apart from the last, they stop before anything is turned into text. That each command passes on what it read, and prints what it gets back, is only tested.
 
 **Proved of `invoice`,** from the parsed files to what each invoice holds:
-- A day's rate is the latest of its client's that has begun. Its ordinary amount is `bill`'s minutes at that rate. Its full amount is the same from Monday to Friday, and on a Saturday or a Sunday adds the `weekend` percentage of that same row. The ordinary amount and the premium are each to the nearest cent, with half a cent going up. It's charged its full amount or what's left of the cap, whichever is less, and never below zero.
-- So no day is charged above its ordinary amount unless it's a Saturday or a Sunday, and its own client's row for that day has a percentage above 0. Stet's library says which day of the week a date is.
+- A day is priced by its own client's row that's in force that day. Its ordinary amount is `bill`'s minutes at that row's rate.
+- A Saturday or a Sunday adds that row's `weekend` percentage, and no other day has a premium. Stet's library says which day of the week a date is.
+- The ordinary amount and the premium are each to the nearest cent, and half a cent goes up.
+- A day is charged their sum or what's left of the cap, whichever is less, and never below zero.
 - No day's charge takes its month past the cap in force that day, counting premiums, and the days before the period too.
 - A day's amount is the same in every period that has it, with or without `--client`.
-- Each billed day of the period that has time and a rate for a client is on their invoice, once and with `bill`'s minutes whatever its premium, unless `--client` names someone else. An invoice has no other day, and no other client's time.
-- An invoice's pending dates are just those of the days that count for its client. If it has none, every day that's dated in its period and has time for that client is on it, and no held day there names them or has a bad line.
-- The run finds a pending day to report just when one counts, for the chosen client or else for anyone.
+- Unless `--client` names someone else, a client's invoice has each billed day of the period on which they have time and a rate. Each is on it once, with `bill`'s minutes, whatever its premium. It has no other day, and no other client's time.
+- An invoice's pending dates are just those of the pending days that count for its client.
+- An invoice with no pending dates has every billed day of its period with time for that client. No held day in that period names them or has a bad line.
+- The run has something to report as pending if any day counts, for the chosen client or else for anyone, and has nothing otherwise.
 
-The printed invoice is only tested, which includes its totals, its timesheet, the word `Draft` and the `weekend` remark. So are standard error, reading the rates and the period, and that a `weekend` column of only 0 or nothing prints the same as no column.
+These go by the dates and names as they're written. So an invoice can lack work, and not be a draft, if that work is under the wrong date or a misspelled name, such as `Acme` for `acme`. With `--client acme`, nothing warns of that name, though `bill` does.
+
+The printed invoice is only tested, which includes its totals, its timesheet, the word `Draft` and the `weekend` remark. So are reading the rates and the period, which days standard error names, that no client gets two invoices in one run, and that a `weekend` column of only 0 or nothing prints the same as no column.
 
 **Proved of `compare`,** whatever the old reader answers:
 - It finds that the readers agree on a diary only if both read every day, and gave each minute the same client and note.
 - Given both readers' intervals for a day, it picks out just those that one of them lacks. Printing them under the right day, with the right lines, is only tested, and so is that equal days count as agreeing.
 
-**Checked on every run:** a rewritten diary is read back, by the same reader and with the same `--hours`, and is printed only if it passes a check. It's proved that one which passes has the same dates, holds the same days, and gives each minute of the others the same client and note. That the old writer's work does pass is only tested, and so is that comments and held days are copied.
+**Checked on every run:** a rewritten diary is read back, by the same reader and with the same `--hours`, and is printed only if it passes a check. It's proved that one which passes has the same dates, that the same days are held for review, and that each minute of the other days keeps its client and note. That the old writer's work does pass is only tested, and so is that comments and held days are copied.
 
 **Only tested:** parsing; the wording, numbers and order of all that's printed, including the table of billed days; which client a held day is blamed on if several have no terms, and which line and mistake if it's held for another reason; the exit codes, of which 101 and the one for a missing main.foreign were only tried by hand; that no input causes a panic; and the Python code.
 
