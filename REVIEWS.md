@@ -26,3 +26,27 @@ These were accepted in an earlier ticket, and still happen:
 - `12 > break`, `1 <`, `1:10 ~ 40 bolt` bills bolt for 30 minutes of lunch.
 
 A wrong `12a` is billed too, since it isn't bare. `12:30a + acme`, `12a .` is 23½ hours, as README.md says, and `12a + acme`, `1p .`, where noon was meant, is 13.
+
+## 2027-01-08, a second review, at 9016979
+**No bug was found.** The review above looked mostly at `invoice`'s sums, so this one looked at the other commands, the Python boundary and malformed files.
+
+### What was tried, on the built program
+- 2,000 drawn diaries of eight days through `bill`, `compare` and `rewrite`, against a separate model that tries every reading, and against legacy/diary.py run outside the sandbox. Of their days, 5,475 were settled, and the readers differed on 576 of those. Each minute's client and note, each rounded total, each interval that `compare` listed and each exit code agreed. `rewrite` kept every comment, and a second `rewrite` changed nothing.
+- The same diaries with a few characters damaged, which gave no panic and no exit code 3. Other ISO forms of a date, UTF-16, Latin-1 and a tail of NULs were refused or held.
+- The example diary cut short at every byte. No day that was still billed changed.
+- About 60 odd terms and rates files: short and long rows, repeated columns, stray quotes, lone CRs and numbers that overflow 64 bits.
+- Swapped, missing and extra arguments, closed standard streams, the program reached through a link, 30 runs at once, and a stray diary.py in the working folder and on `PYTHONPATH`.
+- Fifty years with long notes (over 60 MB), a note of 1 MB, 300,000 bad lines, and one date written 40,000 times. The slowest was `compare` on the first, at 6 s.
+
+### For the owner to decide
+Each of these was seen, and follows README.md, NOTES.md or the rules of CSV, but could cost someone. The numbers go on from the list above. Unless it says otherwise, acme's rate is 100, bolt's is 200, and the exit code is 0 with no warning.
+
+9. **A forgotten `<` bills the rest of the day to the interruption.** `9 + acme`, `10 > bolt call`, `5 .` charges bolt 1400.00 for the call, and acme one hour. With `12 > break lunch` in place of the call, the afternoon goes unbilled. NOTES.md says that a stop needs no resume, but this is an easy slip. Should a stop with interrupted work still open get a warning?
+10. **A date that's missing or written as a heading can join two days.** With `9 + acme`, `12 .` under 2027-01-29, and then `# 2027-02-01`, `1 + acme`, `5 .`, January's final invoice has all seven hours on the 29th. It happens only when the second day's times can follow the first's. Should a comment that's just a date be a bad line?
+11. **A comma in a price is accepted if the row then has just enough cells.** For an eight-hour day, `acme,2027-01-01,1,200` is a rate of 1 and a cap of 200, and charges 8.00. Under a header with `weekend`, `acme,2027-01-01,100,1,000` is a cap of 1, and charges 1.00. Any other count of cells stops the run.
+12. **Ditto marks in an extra column hide a rate.** With a fifth column, `note`, the rows `acme,2026-01-01,100,,"` and `acme,2027-01-01,150,,"` are one row with a quoted line break. So an eight-hour day in 2027 is 800.00 and not 1200.00. Should a cell with a line break stop the run?
+13. **A unit after a correction's minutes leaves a final invoice short.** `2 ~ 20 min bolt` names a client `min`, with `bolt` as its note. The day is held, but isn't pending for bolt, so `--client bolt` prints a final invoice without those minutes. The cure that item 3 asks about would cover this too.
+14. **Terms have no dates, so changing them can pass a cap.** With a cap of 500 and a minimum of 120 minutes, five minutes on 2027-01-04 are invoiced at 200.00 for the first half of January. If the minimum is then dropped, the second half is invoiced as though that day had cost 25.00. An eight-hour day gets 475.00, so the two invoices come to 675.00.
+15. **`--hours` turns a day that overruns it into a short one.** With `--hours 7-19`, `8 + acme`, `8:30 .` is 30 minutes, even if the work ended at 8:30pm. `rewrite` then makes that `8a` and `8:30a`, and the doubt is gone for good.
+16. **`rewrite diary > diary` loses the diary, and exits with 0.** The shell empties the file first, as it would for any command. But an empty diary is accepted, so nothing warns, and `invoice` on it prints nothing and exits with 0 too. Should a diary with no dates be refused?
+17. **A leading zero means the morning.** `01:00 + acme`, `5p .` is billed as 16 hours, since neither time is bare.
