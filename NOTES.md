@@ -1,7 +1,7 @@
 # Notes
 
 ## Open questions about the spec
-1. Is a weekend premium inside the monthly cap, or on top of it? A weekend day is to be charged what it was before "plus that percentage of it", which can take its month past the cap, and rule 10 forbids that. `invoice` keeps the rule, so the cap limits a day's amount with its premium, and the premium uses up the cap for later days. At 100 an hour, 50 percent and a cap of 1000, an eight-hour Saturday is charged 1000.00 and not 1200.00, and the Monday after it nothing. The two agree wherever the cap isn't passed.
+None.
 
 ## Rules that must always hold
 1. No minute belongs to two clients.
