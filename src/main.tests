@@ -284,3 +284,71 @@ test "a day that only 12a leaves in doubt isn't told to add am or pm" with scena
       """)
   })
 }
+
+test "a day is held if it stops during an interruption, but not after a later start"
+    with scenarios {
+  days: List<Text> = [
+    "2027-01-04; 9 + acme; 12 > break lunch; 1 + bolt; 5 .",
+    "2027-01-05; 9 + acme; 10 > bolt outage; 5 <; 5 .",
+    "2027-01-06; 9 + acme; 10 > bolt call; 5 .",
+    "2027-01-07; 9 + acme; 10 > bolt call; 12 > break; 1 <; 2 ~ 20 acme; 5 .",
+    "2027-01-08; 9 + acme; 12 > break lunch; 5 .",
+  ]
+  with_tool(() => {
+    write_file("diary", days.join("; ").replace("; ", "\n"))
+    result = run_command("bill diary terms")
+    expect result.exit_code == 1
+    expect result.stdout == """
+      Timesheet for acme, rounded up to 15 minutes
+      2027-01-04  09:00-12:00  3:00  lines 2-3
+      2027-01-04  worked       3:00  billed 3:00
+      2027-01-05  09:00-10:00  1:00  lines 7-8
+      2027-01-05  worked       1:00  billed 1:00
+      Total       worked       4:00  billed 4:00
+
+      Timesheet for bolt, rounded to the nearest 6 minutes, and at least 0:30 a day
+      2027-01-04  13:00-17:00   4:00  lines 4-5
+      2027-01-04  worked        4:00  billed 4:00
+      2027-01-05  10:00-17:00   7:00  lines 8-9     outage
+      2027-01-05  worked        7:00  billed 7:00
+      Total       worked       11:00  billed 11:00
+
+      Billed days  worked  breaks  span
+      2027-01-04     7:00    1:00  8:00
+      2027-01-05     8:00    0:00  8:00
+
+      For review, and not billed
+      2027-01-06 (line 11): line 14: an interruption is still open, so end it with < first
+        line 12  9 + acme
+        line 13  10 > bolt call
+        line 14  5 .
+      2027-01-07 (line 15): line 21: an interruption is still open, so end it with < first
+        line 16  9 + acme
+        line 17  10 > bolt call
+        line 18  12 > break
+        line 19  1 <
+        line 20  2 ~ 20 acme
+        line 21  5 .
+      2027-01-08 (line 22): line 25: an interruption is still open, so end it with < first
+        line 23  9 + acme
+        line 24  12 > break lunch
+        line 25  5 .
+
+      """
+  })
+}
+
+test "compare shows what the old reader makes of a forgotten <" with scenarios {
+  with_tool(() => {
+    write_file("diary", "2027-01-05\n9 + acme\n10 > bolt call\n5 .\n")
+    result = run_command("compare diary")
+    expect result.exit_code == 1
+    expect result.stdout == """
+      2027-01-05 (line 1): held for review: line 4: an interruption is still open, so end it with < first
+        old  09:00-10:00  acme
+        old  10:00-17:00  bolt call
+      The readers agree on 0 of 1 day.
+
+      """
+  })
+}
