@@ -182,6 +182,11 @@ pub fn bill(pages: [Page], hours: Hours, terms: Map<Text, Terms>) -> List<DayBil
     }
   }
 
+  // No client pays for the rest of a day because the `<` after their interruption was forgotten.
+  claim every day in result {
+    if day.status is :billed(_, _) { not marks.forgets_to_resume(day.page.entries) }
+  }
+
   // The consultant is paid for every day that has nothing wrong with it.
   claim every at, day in result {
     if not is_repeated(pages, at)

@@ -4,6 +4,7 @@ import random { Rng }
 
 // `who` is a client or "break".
 pub data Job { who: Text, note: Text = "" }
+pub data OpenJob { job: Job, begun_by: Char }
 
 pub type Action =
   | start(Job)
@@ -125,21 +126,25 @@ fn Action.words(self) -> Text {
 
 // Returns the jobs that are open after the action, the one in hand first, or none if the action
 // makes no sense.
-pub fn Action.leaves_open(self, open: [Job]) -> List<Job>? {
+pub fn Action.leaves_open(self, open: [OpenJob]) -> List<OpenJob>? {
   waiting = open[min(1, open.size)..]
   match self {
-    :start(job) => [job] + waiting
-    :interrupt(job) if open.size > 0 => [job] + open
+    :start(job) => [OpenJob { job, begun_by: '+' }] + waiting
+    :interrupt(job) if open.size > 0 => [OpenJob { job, begun_by: '>' }] + open
     :resume if waiting.size > 0 => copy waiting
-    :resume_named(who) => copy waiting[try waiting.find_where(job => job.who == who)..]
+    :resume_named(who) => copy waiting[try waiting.find_where(it => it.job.who == who)..]
     :correct(_, _) => copy open
-    :stop if open.size > 0 => List<Job>()
+    :stop if open.size > 0 => List<OpenJob>()
     else => none
   }
 }
 
+pub fn Action.stops_an_interruption(self, open: [OpenJob]) -> Bool {
+  self is :stop and open.first()?.begun_by == '>'
+}
+
 // Nearly always returns an action that makes sense, so that most days can be billed.
-fn Author.choose(edit self, open: [Job], elapsed: Int) -> Action {
+fn Author.choose(edit self, open: [OpenJob], elapsed: Int) -> Action {
   loop {
     job = Job { who: @pick(clients + ["break"]), note: @pick(notes) }
     length = @pick([1, 20, 30, 60, 95, elapsed, elapsed + 1]).clamp(1, 1440)
@@ -153,7 +158,9 @@ fn Author.choose(edit self, open: [Job], elapsed: Int) -> Action {
     ]
     action = actions[@pick([0, 1, 1, 1, 2, 3, 3, 3, 4, 4, 5])]
     reaches_too_far = action is :correct(_, _) and length > elapsed
-    makes_sense = action.leaves_open(open) is not none and not reaches_too_far
+    makes_sense = action.leaves_open(open) is not none
+      and not reaches_too_far
+      and not action.stops_an_interruption(open)
     if makes_sense or @rng.chance(0.01) { return action }
   }
 }
@@ -186,13 +193,19 @@ fn Author.add_day(edit self, date: Str) {
   @add_other_lines(edit day)
 
   @is_careful = @rng.chance(0.15)
-  start = @pick([0, 360, 420, 540, 540, 720, 1140, @rng.below(1441)])
-  var now = start, open = List<Job>()
+  var start = @pick([0, 360, 420, 540, 540, 720, 1140, @rng.below(1441)])
+  if @is_careful and @rng.chance(0.15) { start = 1440 }  // Only 12a can leave this day in doubt.
+  var now = start, open = List<OpenJob>()
   for _ in 0..@rng.below(12) {
     action = @choose(open, now - start)
     open = action.leaves_open(open) else open
     @add_mark(edit day, now, action)
     now = (now + @gap()).clamp(0, 1440)
+  }
+
+  while Action.stop.stops_an_interruption(open) and @rng.chance(0.95) {
+    @add_mark(edit day, now, :resume)
+    open.remove(0)
   }
 
   if open.size > 0 and @rng.chance(0.95) { @add_mark(edit day, now, :stop) }

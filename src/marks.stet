@@ -132,6 +132,31 @@ spec fn is_in_order(minutes: [Minute]) -> Bool {
   }
 }
 
+// How many more `>` than `<` there are from one entry up to, but not including, another.
+spec fn unresumed(entries: [Entry], from: Int, to: Int) -> Int {
+  if not (0 <= from < to <= entries.size) { return 0 }
+  unresumed(entries, from, to - 1) + match entries[to - 1].mark {
+    :interrupt(_) => 1
+    :resume => -1
+    else => 0
+  }
+}
+
+// A `+` or a `< CLIENT` ends an interruption too, so it can hide a forgotten `<`.
+spec fn hides_nothing(entries: [Entry], from: Int, to: Int) -> Bool {
+  0 <= from <= to <= entries.size
+    and every at in from..to { entries[at].mark is not :start(_) | :resume_named(_) }
+}
+
+// Some run of marks that leads up to a stop has more `>` than `<`.
+pub spec fn forgets_to_resume(entries: [Entry]) -> Bool {
+  any stop, entry in entries {
+    entry.mark is :stop and any from in 0..stop {
+      hides_nothing(entries, from, stop) and unresumed(entries, from, stop) > 0
+    }
+  }
+}
+
 proof fn open_tasks_were_named(entries: [Entry], count: Int) {
   require count <= entries.size
   claim every task in open_after(entries, count) {

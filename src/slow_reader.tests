@@ -1,6 +1,6 @@
 // A slow model of the rules in README.md and NOTES.md, for drawn diaries. It tries every reading,
 // keeps an owner for each minute, and calls none of the program's code.
-import ./drawn { Day, Deal, Drawn, Job, Mark }
+import ./drawn { Day, Deal, Drawn, Job, Mark, OpenJob }
 
 // A job, and the lines that began and ended this spell of it.
 pub data Spell { job: Job, first_line: Int, last_line: Int }
@@ -61,13 +61,17 @@ fn senseless(mark: Mark) -> Held {
   }
 }
 
-pub fn follow(marks: [Mark], times: [Int]) -> Worked {
-  var minutes = List<Spell>(), open = List<Job>()
+pub fn follow(marks: [Mark], times: [Int], is_old_reader: Bool = false) -> Worked {
+  var minutes = List<Spell>(), open = List<OpenJob>()
   for at, mark in marks {
     if at > 0 {
-      job = open.first() else Job { who: "break" }
+      job = open.first()?.job else Job { who: "break" }
       spell = Spell { job, first_line: marks[at - 1].line, last_line: mark.line }
       minutes.grow_by(times[at] - times[at - 1], spell)
+    }
+
+    if mark.action.stops_an_interruption(open) and not is_old_reader {
+      fail held_at(mark, "an interruption is still open, so end it with < first")
     }
 
     open = mark.action.leaves_open(open) else fail senseless(mark)
@@ -133,7 +137,7 @@ pub fn guess(day: Day) -> Worked? {
     })
   }
 
-  follow(day.marks, times) catch _ { return none }
+  follow(day.marks, times, is_old_reader: true) catch _ { return none }
 }
 
 pub fn billed(deal: Deal, worked: Int) -> Int {
@@ -172,6 +176,7 @@ test "the drawn days have every reason to be held, and many are settled" {
     "to interrupt",
     "to resume",
     "to stop",
+    "still open",
     "reaches back",
     "no stop mark",
   ] {
