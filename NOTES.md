@@ -18,6 +18,7 @@ None.
 12. Only a Saturday or a Sunday ever carries a premium, and only by its own client's row that's in force that day.
 13. A premium never changes the minutes that are billed.
 14. With no `weekend` column, or only 0 or nothing in it, a day is charged just its minutes at its rate, within the cap, and its row says nothing of weekends.
+15. No day is billed in which a stop comes while the task in hand is one that `>` began.
 
 ## Other rules that a user would notice
 - The marks and the rounding terms are those in README.md.
@@ -29,7 +30,6 @@ None.
 - A correction counts minutes on the clock, whatever they were first logged as, so one that reaches back over lunch bills that part of lunch.
 - Where corrections overlap, the later one wins. One that reaches back before the day's first mark holds the day.
 - A correction after a stop counts back from its own time, and the day's span runs until then. `5 .` and then `6 ~ 20 bolt` bills 5:40 to 6, and takes nothing from the work that ended at 5.
-- A stop doesn't need interrupted work to be resumed first.
 - A date with no marks is an empty day. A mistyped date is a bad line of the day above, so both are held.
 - A day with several faults is held for the first of these: a repeated date, a bad line, its readings, a gap of over 10 hours, a bad mark, a client with no terms.
 - A day that's held for a gap of over 10 hours is reported at the later line of the first such pair of marks.

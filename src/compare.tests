@@ -14,7 +14,7 @@ fn differences(marks: Str, hours: Hours = any_hour) -> List<Text> {
 }
 
 test "the readers agree however a stretch was split up" {
-  expect compared("9 + a; 10 > b; 10:20 <; 10:20 ~ 20 a; 1 > é ü; 5 .")
+  expect compared("9 + a; 10 > b; 10:20 <; 10:20 ~ 20 a; 1 > é ü; 5 <; 5 .")
     == Comparison { text: "The readers agree on 1 of 1 day.\n", all_agree: true }
 }
 

@@ -9,6 +9,9 @@ pub type Party = client(Text) | nobody
 // What some time was spent on. A break is nobody's.
 pub data Task { party: Party, note: Text = "" }
 
+// A task that has begun and hasn't ended. It's an interruption if `>` began it.
+pub data OpenTask { task: Task, is_interruption: Bool }
+
 // A number of minutes that a day could hold.
 pub type Length = Int where 1 <= it <= midnight
 

@@ -3,32 +3,33 @@
 //
 // `minutes` has the settled time of each entry, and `count` is how many entries have been read.
 import ./clock { Minute }
-import ./diary { Entry, Mark, Party, Task }
+import ./diary { Entry, Mark, OpenTask, Party, Task }
 import ./timeline { Interval, Timeline }
 
 // The last open task is the one in hand, and the others have been interrupted.
-pub spec fn in_hand(open: [Task]) -> Task {
-  if open.size == 0 { Task { party: :nobody } } else { open[open.size - 1] }
+pub spec fn in_hand(open: [OpenTask]) -> Task {
+  if open.size == 0 { Task { party: :nobody } } else { open[open.size - 1].task }
 }
 
-spec fn interrupted(open: [Task]) -> [Task] { open[..max(open.size - 1, 0)] }
+spec fn interrupted(open: [OpenTask]) -> [OpenTask] { open[..max(open.size - 1, 0)] }
 
-pub spec fn can_follow(open: [Task], mark: Mark) -> Bool {
+pub spec fn can_follow(open: [OpenTask], mark: Mark) -> Bool {
   match mark {
     :start(_) | :correct(_, _) => true
-    :interrupt(_) | :stop => open.size > 0
+    :interrupt(_) => open.size > 0
     :resume => interrupted(open).size > 0
-    :resume_named(party) => any task in interrupted(open) { task.party == party }
+    :resume_named(party) => any it in interrupted(open) { it.task.party == party }
+    :stop => open.size > 0 and not open[open.size - 1].is_interruption
   }
 }
 
-pub spec fn leaves_open(open: [Task], mark: Mark) -> [Task] {
+pub spec fn leaves_open(open: [OpenTask], mark: Mark) -> [OpenTask] {
   match mark {
-    :start(task) => interrupted(open) + [task]
-    :interrupt(task) => open + [task]
+    :start(task) => interrupted(open) + [OpenTask { task, is_interruption: false }]
+    :interrupt(task) => open + [OpenTask { task, is_interruption: true }]
     :resume => interrupted(open)
     :resume_named(party) => {
-      latest = interrupted(open).find_last_where(task => task.party == party) else return []
+      latest = interrupted(open).find_last_where(it => it.task.party == party) else return []
       open[..latest + 1]
     }
     :correct(_, _) => open
@@ -36,7 +37,7 @@ pub spec fn leaves_open(open: [Task], mark: Mark) -> [Task] {
   }
 }
 
-pub spec fn open_after(entries: [Entry], count: Int) -> [Task] {
+pub spec fn open_after(entries: [Entry], count: Int) -> [OpenTask] {
   if not (0 < count <= entries.size) { return [] }
   leaves_open(open_after(entries, count - 1), entries[count - 1].mark)
 }
@@ -157,10 +158,41 @@ pub spec fn forgets_to_resume(entries: [Entry]) -> Bool {
   }
 }
 
+proof fn the_unresumed_are_on_top(entries: [Entry], minutes: [Minute], from: Int, to: Int) {
+  require is_sound(entries, minutes) and hides_nothing(entries, from, to)
+
+  spec open = open_after(entries, to)
+  spec lowest = open.size - unresumed(entries, from, to)
+  claim lowest >= 0 and every at in lowest..open.size { open[at].is_interruption }
+
+  if from < to {
+    the_unresumed_are_on_top(entries, minutes, from, to - 1)
+    prove makes_sense(entries, minutes, to - 1)
+  }
+}
+
+pub proof fn sound_marks_forget_no_resume(entries: [Entry], minutes: [Minute]) {
+  about is_sound(entries, minutes), forgets_to_resume(entries)
+
+  require is_sound(entries, minutes)
+
+  claim not forgets_to_resume(entries)
+
+  prove every stop, entry in entries {
+    every from in 0..stop {
+      if entry.mark is :stop and hides_nothing(entries, from, stop) {
+        unresumed(entries, from, stop) <= 0
+      }
+    }
+  } by {
+    the_unresumed_are_on_top(entries, minutes, from, stop)
+  }
+}
+
 proof fn open_tasks_were_named(entries: [Entry], count: Int) {
   require count <= entries.size
-  claim every task in open_after(entries, count) {
-    any at in 0..count { names_task(entries[at].mark, task) }
+  claim every open in open_after(entries, count) {
+    any at in 0..count { names_task(entries[at].mark, open.task) }
   }
 
   if count > 0 { open_tasks_were_named(entries, count - 1) }

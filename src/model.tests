@@ -25,6 +25,8 @@ type Truth {
   start: Int,
   owners: List<Who> = [],  // of each minute
   open: List<Who> = [],
+  interrupts: Map<Int, Bool> = Map(),  // whether > began the latest task at each depth
+  bad_stop: Int? = none,               // the line of the first stop during an interruption
   lines: List<Text> = ["2027-01-04"],
   times: List<(Int, Bool)> = [],  // of each mark, and whether it has am or pm
 }
@@ -36,10 +38,12 @@ fn Truth.act(edit self, action: Action) -> Text? {
   match action {
     :start(who) => {
       if @open.is_empty() { @open = [who] } else { @open[@open.size - 1] = who }
+      @interrupts[@open.size] = false
       "+ {who.word}"
     }
     :interrupt(who) if @open.size > 0 => {
       @open.push(who)
+      @interrupts[@open.size] = true
       "> {who.word}"
     }
     :resume if @open.size > 1 => {
@@ -56,6 +60,7 @@ fn Truth.act(edit self, action: Action) -> Text? {
       "~ {reach} {who.word}"
     }
     :stop if @open.size > 0 => {
+      if @interrupts[@open.size] and @bad_stop is none { @bad_stop = @lines.size + 1 }
       @open = []
       "."
     }
@@ -80,6 +85,10 @@ fn live(start: Int, steps: [Step]) -> Truth {
   var truth = Truth { start }
   truth.take_step(Step { gap: 0, action: :start(:acme), has_am_pm: false })
   for step in steps { truth.take_step(step) }
+  while truth.interrupts.get(truth.open.size) == true {
+    truth.take_step(Step { gap: 0, action: :resume, has_am_pm: false })
+  }
+
   truth.take_step(Step { gap: 0, action: :stop, has_am_pm: start % 2 == 0 })
   truth
 }
@@ -109,11 +118,16 @@ fn model_charge(who: Who, worked: Int) -> billing.Charge? {
   billing.Charge { worked, billed }
 }
 
-test "a day is billed as it really went, unless it has two readings" (start: Start, steps: [Step]) {
+test "a day is billed as it really went, unless it's in doubt" (start: Start, steps: [Step]) {
   truth = live(start, steps)
   status = billing.bill(diary.parse(truth.lines.join("\n")).pages, any_hour, agreed())[0].status
   if count_readings(truth.times, 0) > 1 {
     expect status is :held(:two_readings(_, _))
+    return
+  }
+
+  if truth.bad_stop is some(line) {
+    expect status is :held(:bad_mark(bad)) and bad.line == line
     return
   }
 

@@ -1,6 +1,6 @@
 // Follows a day's marks, once their times are settled, to find whose each minute was.
 import ./clock { Minute }
-import ./diary { Entry, Mark, Task }
+import ./diary { Entry, Mark, OpenTask, Task }
 import ./marks { cites_its_end, cites_its_start, makes_sense, open_after, owner }
 import ./timeline { Source, Timeline }
 
@@ -10,15 +10,16 @@ pub table Mistake      | message: Str {
   nothing_to_interrupt | "there is nothing to interrupt"
   nothing_to_resume    | "there is no such interrupted work to resume"
   nothing_to_stop      | "there is nothing to stop"
+  open_interruption    | "an interruption is still open, so end it with < first"
   before_the_day       | "this correction reaches back before the day's first mark"
   never_stops          | "the day has no stop mark after this"
 }
 
 // The last task is the one in hand, and each of the others was interrupted by the next.
-type OpenTasks { tasks: List<Task> = [] }
+type OpenTasks { tasks: List<OpenTask> = [] }
 
 // The time between a stop and the next start is a break.
-fn OpenTasks.current(self) -> Task { @tasks.last() else Task { party: :nobody } }
+fn OpenTasks.current(self) -> Task { @tasks.last()?.task else Task { party: :nobody } }
 
 fn OpenTasks.apply(edit self, mark: Mark) {
   claim succeeds == marks.can_follow(old @tasks, mark)
@@ -27,16 +28,17 @@ fn OpenTasks.apply(edit self, mark: Mark) {
   match mark {
     :start(task) => {
       _ = @tasks.pop()
-      @tasks.push(task)
+      @tasks.push(OpenTask { task, is_interruption: false })
     }
     :interrupt(task) => {
       if @tasks.is_empty() { fail Mistake.nothing_to_interrupt }
-      @tasks.push(task)
+      @tasks.push(OpenTask { task, is_interruption: true })
     }
     :resume => @resume(_ => true)
     :resume_named(party) => @resume(task => task.party == party)
     :stop => {
-      if @tasks.is_empty() { fail Mistake.nothing_to_stop }
+      in_hand = @tasks.last() else fail Mistake.nothing_to_stop
+      if in_hand.is_interruption { fail Mistake.open_interruption }
       @tasks.clear()
     }
     :correct(_, _) => {}  // It changes the past, and the task in hand goes on.
@@ -46,7 +48,7 @@ fn OpenTasks.apply(edit self, mark: Mark) {
 // Ends the task in hand, and goes back to the most recently interrupted one that is wanted.
 fn OpenTasks.resume(edit self, is_wanted: fn(Task) -> Bool) {
   _ = @tasks.pop()
-  at = @tasks.find_last_where(is_wanted) else fail Mistake.nothing_to_resume
+  at = @tasks.find_last_where(open => is_wanted(open.task)) else fail Mistake.nothing_to_resume
   @tasks.truncate(at + 1)
 }
 

@@ -26,8 +26,21 @@ test "a start replaces only the task in hand" {
 }
 
 test "a stop ends everything, and a break follows it" {
-  expect followed("1 + a; 2 > b; 3 .; 4 + c; 5 .") == "1:00 a; 2:00 b; 3:00 break; 4:00 c;"
-  expect followed("1 + a; 2 > b; 3 .; 4 + c; 5 <") == "line 6: nothing_to_resume"
+  stopped = "1 + a; 2 > x; 2 + b; 3 ."
+  expect followed("{stopped}; 4 + c; 5 .") == "1:00 a; 2:00 b; 3:00 break; 4:00 c;"
+  expect followed("{stopped}; 4 + c; 5 <") == "line 7: nothing_to_resume"
+}
+
+test "a task that > began can't be stopped, even once it has been resumed or corrected" {
+  expect followed("1 + a; 2 > {each("a", "b", "break")}; 3 .; 4 + c; 5 .")
+    == "line 4: open_interruption"
+  expect followed("1 + a; 2 > b; 3 > c; 4 {each("<", "< b", "~ 120 a")}; 5 .")
+    == "line 6: open_interruption"
+}
+
+test "a later start or named resume hides a forgotten <" {
+  expect followed("1 + a; 2 > b; 3 + c; 4 .") == "1:00 a; 2:00 b; 3:00 c;"
+  expect followed("1 + a; 2 > b; 3 > c; 4 < a; 5 .") == "1:00 a; 2:00 b; 3:00 c; 4:00 a;"
 }
 
 test "the task in hand goes on after a correction" {
