@@ -493,3 +493,70 @@ test "a weekend row that the cap reduced says so, and still ends with its percen
     Total        10:00          1000.00
     """
 }
+
+test "a misspelled name makes a draft for the client who was meant" with scenarios {
+  days = [
+    "2027-01-04; 9 + acme; 5 .",
+    "2027-01-05; 9 + Acme; 5 .",
+    "2027-01-06; 9 + bolt ask zed; 12 > break",
+    "2027-02-01; 9 + zed; 5 .",
+  ]
+  result = run("2027-01 --client acme", days, "acme,2026-01-01,100,; bolt,2026-01-01,200,")
+  expect result.exit_code == 1
+  expect result.stderr == "timesheet: 2027-01-05 (line 4) is pending: line 5: Acme has no terms\n"
+  expect result.stdout == """
+    Draft invoice for acme, 2027-01-01 to 2027-01-31
+    Date        Billed    Rate  Amount
+    2027-01-04    8:00  100.00  800.00
+    Total         8:00          800.00
+    Pending: 2027-01-05
+
+    Timesheet for acme, rounded up to 15 minutes
+    2027-01-04  09:00-17:00  8:00  lines 2-3
+    2027-01-04  worked       8:00  billed 8:00
+    Total       worked       8:00  billed 8:00
+
+    """
+}
+
+test "a name with no terms makes a draft for every client for whom its day counts" with scenarios {
+  days = [
+    "2027-01-05; 9 + zed; 5 .",
+    "2027-01-18; 9 + acme; 1 + bolt; 5 .",
+    "2027-01-19; 9 + acme; 2 ~ 20 min bolt; 5 .",
+    "2027-01-20; 9 + blot; 11 .",
+  ]
+  result = run("2027-01-16..2027-01-31", days, "acme,2026-01-01,100,5000; bolt,2026-01-01,200,")
+  expect result.exit_code == 1
+  expect result.stderr == """
+    timesheet: 2027-01-05 (line 1) is pending: line 2: zed has no terms
+    timesheet: 2027-01-19 (line 8) is pending: line 10: min has no terms
+    timesheet: 2027-01-20 (line 12) is pending: it has more than one reading, so add am or pm
+
+    """
+
+  expect result.stdout == """
+    Draft invoice for acme, 2027-01-16 to 2027-01-31
+    Date        Billed    Rate  Amount
+    2027-01-18    4:00  100.00  400.00
+    Total         4:00          400.00
+    Pending: 2027-01-05, 2027-01-19, 2027-01-20
+
+    Timesheet for acme, rounded up to 15 minutes
+    2027-01-18  09:00-13:00  4:00  lines 5-6
+    2027-01-18  worked       4:00  billed 4:00
+    Total       worked       4:00  billed 4:00
+
+    Draft invoice for bolt, 2027-01-16 to 2027-01-31
+    Date        Billed    Rate  Amount
+    2027-01-18    4:00  200.00  800.00
+    Total         4:00          800.00
+    Pending: 2027-01-19, 2027-01-20
+
+    Timesheet for bolt, rounded to the nearest 6 minutes, and at least 0:30 a day
+    2027-01-18  13:00-17:00  4:00  lines 6-7
+    2027-01-18  worked       4:00  billed 4:00
+    Total       worked       4:00  billed 4:00
+
+    """
+}
