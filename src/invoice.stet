@@ -85,7 +85,7 @@ spec fn may_have_time(day: DayBill, client: Text) -> Bool {
 }
 
 // `days` is the whole diary, in its own order.
-pub fn prepare(days: [DayBill], rates: Rates, period: Period, chosen: Text?) -> Batch {
+pub fn prepare(days: [DayBill], terms: Map<Text, Terms>, rates: Rates, period: Period, chosen: Text?) -> Batch {
   proved require billing.has_no_billed_twins(days)
 
   // An invoice has the period's part of the client's days, as they're priced for the whole diary.
@@ -123,6 +123,16 @@ pub fn prepare(days: [DayBill], rates: Rates, period: Period, chosen: Text?) -> 
           and period.has(day.page.date)
           and may_have_time(day, invoice.client) {
         invoice.shows(day)
+      }
+    }
+  }
+
+  // Nor is one final while a held day of its period names someone with no terms, who could be its
+  // client, misspelled.
+  claim every invoice in result.invoices {
+    every day in days {
+      if invoice.pending.is_empty() and period.has(day.page.date) and day.status is not :billed(_, _) {
+        every name: Text { if may_have_time(day, name) { terms.has(name) } }
       }
     }
   }
@@ -188,6 +198,7 @@ pub fn prepare(days: [DayBill], rates: Rates, period: Period, chosen: Text?) -> 
 // Cutting a period in two never changes the money, and nor does choosing a client.
 pub proof fn a_day_has_one_amount(
   days: [DayBill],
+  terms: Map<Text, Terms>,
   rates: Rates,
   periods: (Period, Period),
   chosen: (Text?, Text?),
@@ -195,8 +206,8 @@ pub proof fn a_day_has_one_amount(
   other: Invoice,
 ) {
   require billing.has_no_billed_twins(days) and one.client == other.client
-  require prepare(days, rates, periods.0, chosen.0).invoices.has(one)
-  require prepare(days, rates, periods.1, chosen.1).invoices.has(other)
+  require prepare(days, terms, rates, periods.0, chosen.0).invoices.has(one)
+  require prepare(days, terms, rates, periods.1, chosen.1).invoices.has(other)
 
   // `prepare` made these same calls, so this leaves out no case.
   require timesheet.by_client(days) returns _

@@ -97,7 +97,7 @@ fn invoice_period(
   }
 
   known = read_rates(rates_file, agreed)
-  batch = invoice.prepare(billing.bill(pages, hours, agreed), known, wanted, chosen)
+  batch = invoice.prepare(billing.bill(pages, hours, agreed), agreed, known, wanted, chosen)
   for day in batch.pending {
     io.print_error("timesheet: {day.title} is pending: {day.reason}")
   }

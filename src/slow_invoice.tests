@@ -131,6 +131,11 @@ fn Books.lines(self, deal: Deal) -> List<Line> {
 
 fn has_bad_line(day: Day) -> Bool { day.body.any(line => line.complaint is not none) }
 
+fn Books.names_a_stranger(self, day: Day) -> Bool {
+  strangers = drawn.clients.filter(name => @diary.deals.all(deal => deal.client != name))
+  strangers.any(name => printed.lines_that_name(day, name).size > 0)
+}
+
 fn Books.stands_for(self, day: Day, date: Str) -> Bool {
   below = @diary.days.filter(other => other.heading.number > day.heading.number)
   next = below.map(other => other.date()).filter(other => other > day.date()).first_items(1)
@@ -148,7 +153,8 @@ fn Books.pending(self, day: Day, client: Str, request: Request) -> Text? {
   from: Text = if has_cap { "{request.first[..7]}-01" } else { request.first }
   if not calendar(from, request.last).any(date => @stands_for(day, date)) { return none }
   worked = printed.billable_day(@diary, day) catch held {
-    is_theirs = has_bad_line(day) or printed.lines_that_name(day, client).size > 0
+    is_theirs =
+      has_bad_line(day) or @names_a_stranger(day) or printed.lines_that_name(day, client).size > 0
     return if is_theirs { held.reason } else { none }
   }
 
