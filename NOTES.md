@@ -19,6 +19,7 @@ None.
 13. A premium never changes the minutes that are billed.
 14. With no `weekend` column, or only 0 or nothing in it, a day is charged just its minutes at its rate, within the cap, and its row says nothing of weekends.
 15. No day is billed in which a stop comes while the task in hand is one that `>` began.
+16. No invoice is final while a held day in its period names someone with no terms.
 
 ## Other rules that a user would notice
 - The marks and the rounding terms are those in README.md.
@@ -51,6 +52,7 @@ None.
 - A weekend percentage may have leading zeros, so `050` is shown as `weekend +50%`. A column that's headed `Weekend` or `weekends` is one of the other columns, and is ignored.
 - A weekend row that the cap reduced has both remarks, as in `capped from 1200.00  weekend +50%`. The amount that it's capped from includes the premium.
 - A day that's rounded down to nothing still needs a rate.
-- A day that's held for one client's missing terms is pending for everyone whom its marks name, including that client. `< acme` and `~ 20 acme` name acme, and a note doesn't. A held day that names no client and has no bad line is pending for nobody.
-- Where a date is written twice, each part is pending for the clients whom its own marks name. A part with a bad line is pending for every client, though its reason is the repeated date.
+- `< acme` and `~ 20 acme` name acme, and a note doesn't. A held day that names no client and has no bad line is pending for nobody.
+- A name with no terms that ends up with no minutes doesn't hold its day, and so makes nothing pending unless the day is held for something else.
+- Where a date is written twice, each part is pending for the clients whom its own marks name. A part with a bad line, or a name with no terms, is pending for every client, though its reason is the repeated date.
 - A pending day is named on standard error, and the exit code is 1, even if its client gets no invoice. Those lines are in order of date, with `bill`'s reason for a held day, and one line for each client who has no rate.

@@ -79,6 +79,7 @@ The premium is that percentage of the day's ordinary amount, to the nearest cent
 
 Some days are *pending*, which means that they're left out and use none of the cap:
 - A held day, for each client whom its marks name.
+- A held day whose marks name anyone with no terms, for every client, whatever it's held for. That name may be a slip, as in `9 + Acme` or `2 ~ 20 min bolt`. `break` needs no terms.
 - A day with time for a client who has no rate in force, for that client alone.
 - A day with a bad line, for every client. That line may be a mistyped date, so the day also stands for every later date before the next later one that's written below it, or for all later dates if there is none.
 
@@ -111,10 +112,10 @@ Those proofs begin after the diary, the terms and `--hours` are parsed. Apart fr
 - A day's amount is the same in every period that has it, with or without `--client`.
 - Unless `--client` names someone else, a client's invoice has each billed day of the period on which they have time and a rate. Each is on it once, with `bill`'s minutes, whatever its premium. It has no other day, and no other client's time.
 - An invoice's pending dates are just those of the pending days that count for its client.
-- An invoice with no pending dates has every billed day of its period with time for that client. No held day in that period names them or has a bad line.
+- An invoice with no pending dates has every billed day of its period with time for that client. No held day in that period names them, names anyone with no terms, or has a bad line.
 - The run has something to report as pending if any day counts, for the chosen client or else for anyone, and has nothing otherwise.
 
-These go by the dates and names as they're written. So an invoice can lack work, and not be a draft, if that work is under the wrong date or a misspelled name, such as `Acme` for `acme`. With `--client acme`, nothing warns of that name, though `bill` does.
+These go by the dates and names as they're written. So an invoice can lack work, and not be a draft, if that work is under the wrong date or the name of another client who has terms.
 
 The printed invoice is only tested, which includes its totals, its timesheet, the word `Draft` and the `weekend` remark. So are reading the rates and the period, which days standard error names, that no client gets two invoices in one run, and that a `weekend` column of only 0 or nothing prints the same as no column.
 

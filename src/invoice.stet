@@ -20,24 +20,36 @@ pub data Batch { invoices: List<Invoice>, pending: List<Pending> }
 
 spec fn is_covered(client: Text, chosen: Text?) -> Bool { chosen is none or chosen == client }
 
-spec fn is_clear(days: [DayBill], rates: Rates, period: Period, chosen: Text?) -> Bool {
+spec fn is_clear(
+  days: [DayBill],
+  terms: Map<Text, Terms>,
+  rates: Rates,
+  period: Period,
+  chosen: Text?,
+) -> Bool {
   every client: Text {
     every at in 0..days.size {
-      if is_covered(client, chosen) { not pending.counts(days, at, client, rates, period) }
+      if is_covered(client, chosen) { not pending.counts(days, at, client, terms, rates, period) }
     }
   }
 }
 
-fn pending_days(days: [DayBill], rates: Rates, period: Period, chosen: Text?) -> List<Pending> {
-  claim result.is_empty() == is_clear(days, rates, period, chosen)
+fn pending_days(
+  days: [DayBill],
+  terms: Map<Text, Terms>,
+  rates: Rates,
+  period: Period,
+  chosen: Text?,
+) -> List<Pending> {
+  claim result.is_empty() == is_clear(days, terms, rates, period, chosen)
   claim every client: Text, date: Date {
     if is_covered(client, chosen) {
       pending.lists(result, date, client, rates, period)
-        == pending.date_counts(days, date, client, rates, period)
+        == pending.date_counts(days, date, client, terms, rates, period)
     }
   }
 
-  pending.find(days, rates).filter(day => match chosen {
+  pending.find(days, terms, rates).filter(day => match chosen {
     some(client) => day.counts_for(client, rates, period)
     none => day.counts_for_anyone(rates, period)
   })
@@ -85,7 +97,13 @@ spec fn may_have_time(day: DayBill, client: Text) -> Bool {
 }
 
 // `days` is the whole diary, in its own order.
-pub fn prepare(days: [DayBill], terms: Map<Text, Terms>, rates: Rates, period: Period, chosen: Text?) -> Batch {
+pub fn prepare(
+  days: [DayBill],
+  terms: Map<Text, Terms>,
+  rates: Rates,
+  period: Period,
+  chosen: Text?,
+) -> Batch {
   proved require billing.has_no_billed_twins(days)
 
   // An invoice has the period's part of the client's days, as they're priced for the whole diary.
@@ -112,7 +130,8 @@ pub fn prepare(days: [DayBill], terms: Map<Text, Terms>, rates: Rates, period: P
   // An invoice's pending dates are those of the days that count for its client.
   claim every invoice in result.invoices {
     every date: Date {
-      invoice.pending.has(date) == pending.date_counts(days, date, invoice.client, rates, period)
+      invoice.pending.has(date)
+        == pending.date_counts(days, date, invoice.client, terms, rates, period)
     }
   }
 
@@ -131,16 +150,20 @@ pub fn prepare(days: [DayBill], terms: Map<Text, Terms>, rates: Rates, period: P
   // client, misspelled.
   claim every invoice in result.invoices {
     every day in days {
-      if invoice.pending.is_empty() and period.has(day.page.date) and day.status is not :billed(_, _) {
-        every name: Text { if may_have_time(day, name) { terms.has(name) } }
+      if invoice.pending.is_empty()
+          and period.has(day.page.date)
+          and day.status is not :billed(_, _) {
+        every name: Text {
+          if may_have_time(day, name) { terms.has(name) }
+        }
       }
     }
   }
 
   // The run is clear only if no day counts, even for a client who gets no invoice.
-  claim result.pending.is_empty() == is_clear(days, rates, period, chosen)
+  claim result.pending.is_empty() == is_clear(days, terms, rates, period, chosen)
 
-  counting = pending_days(days, rates, period, chosen)
+  counting = pending_days(days, terms, rates, period, chosen)
   sheets = timesheet.by_client(days)
   clients = sheets.keys().sorted()
   prove every client, _ in sheets { clients.has(client) }

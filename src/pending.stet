@@ -5,22 +5,29 @@ import ./marks
 import ./period { Period }
 import ./rates { Rates }
 import ./review
+import ./terms { Terms }
 
-// A bad line may be a mistyped date. So its day is pending for everyone, and also stands for the
-// later dates before `until`, or for all of them if that's none.
-pub type Scope = only(clients: Set<Text>) | everyone(until: Date?)
+// A name with no terms may be any client's, misspelled, so its day is pending for everyone. So is a
+// day with a bad line, which may be a mistyped date. That day also stands for the later dates
+// before `until`, or for all of them if that's none.
+pub type Scope = only(clients: Set<Text>) | everyone | everyone_onward(until: Date?)
 
 pub data Pending { date: Date, scope: Scope, title: Text, reason: Text }
-  where if scope is :everyone(some(until)) { date < until }
+  where if scope is :everyone_onward(some(until)) { date < until }
 
 // These definitions say which days count, from the diary alone.
 
-spec fn is_pending(day: DayBill, client: Text, rates: Rates) -> Bool {
+spec fn names(day: DayBill, client: Text) -> Bool {
+  any entry in day.page.entries { marks.names_party(entry.mark, :client(client)) }
+}
+
+spec fn is_pending(day: DayBill, client: Text, terms: Map<Text, Terms>, rates: Rates) -> Bool {
   if day.status is :billed(_, charges) {
     charges.has(client) and rates.in_force(client, day.page.date) is none
   } else {
     day.page.bad_lines.size > 0
-      or any entry in day.page.entries { marks.names_party(entry.mark, :client(client)) }
+      or names(day, client)
+      or any name: Text { names(day, name) and not terms.has(name) }
   }
 }
 
@@ -49,8 +56,15 @@ spec fn matters(date: Date, client: Text, rates: Rates, period: Period) -> Bool 
       and date.month == period.first.month)
 }
 
-pub spec fn counts(days: [DayBill], at: Int, client: Text, rates: Rates, period: Period) -> Bool {
-  0 <= at < days.size and is_pending(days[at], client, rates) and any date: Date {
+pub spec fn counts(
+  days: [DayBill],
+  at: Int,
+  client: Text,
+  terms: Map<Text, Terms>,
+  rates: Rates,
+  period: Period,
+) -> Bool {
+  0 <= at < days.size and is_pending(days[at], client, terms, rates) and any date: Date {
     stands_for(days, at, date) and matters(date, client, rates, period)
   }
 }
@@ -59,11 +73,12 @@ pub spec fn date_counts(
   days: [DayBill],
   date: Date,
   client: Text,
+  terms: Map<Text, Terms>,
   rates: Rates,
   period: Period,
 ) -> Bool {
   any at, day in days {
-    day.page.date == date and counts(days, at, client, rates, period)
+    day.page.date == date and counts(days, at, client, terms, rates, period)
   }
 }
 
@@ -73,9 +88,9 @@ spec fn Pending.is_for(self, client: Text) -> Bool {
 
 spec fn Pending.stands_for(self, date: Date) -> Bool {
   match @scope {
-    :only(_) => date == @date
-    :everyone(none) => @date <= date
-    :everyone(some(until)) => @date <= date < until
+    :only(_) | :everyone => date == @date
+    :everyone_onward(none) => @date <= date
+    :everyone_onward(some(until)) => @date <= date < until
   }
 }
 
@@ -83,9 +98,9 @@ fn Pending.stands_in(self, period: Period) -> Bool {
   claim result == any date: Date { @stands_for(date) and period.has(date) }
 
   match @scope {
-    :only(_) => period.has(@date)
-    :everyone(none) => @date <= period.last
-    :everyone(some(until)) => @date <= period.last and period.first < until
+    :only(_) | :everyone => period.has(@date)
+    :everyone_onward(none) => @date <= period.last
+    :everyone_onward(some(until)) => @date <= period.last and period.first < until
   }
 }
 
@@ -104,24 +119,25 @@ pub fn Pending.counts_for_anyone(self, rates: Rates, period: Period) -> Bool {
 
   match @scope {
     :only(clients) => clients.any(client => @counts_for(client, rates, period))
-    :everyone(_) =>
+    :everyone | :everyone_onward(_) =>
       @stands_in(period) or rates.by_client.any((client, _) => @counts_for(client, rates, period))
   }
 }
 
-fn held(days: [DayBill], at: Int, reason: Text) -> Pending {
+fn held(days: [DayBill], at: Int, terms: Map<Text, Terms>, reason: Text) -> Pending {
   require 0 <= at < days.size and days[at].status is not :billed(_, _)
   claim result.date == days[at].page.date
   claim every date: Date { result.stands_for(date) == stands_for(days, at, date) }
   claim every client: Text, rates: Rates {
-    result.is_for(client) == is_pending(days[at], client, rates)
+    result.is_for(client) == is_pending(days[at], client, terms, rates)
   }
 
   page = days[at].page
   scope: Scope = if page.bad_lines.is_empty() {
-    :only(Set.of(page.entries.filter_map(entry => entry.mark.client())))
+    named = page.entries.filter_map(entry => entry.mark.client())
+    if named.all(name => terms.has(name)) { :only(Set.of(named)) } else { :everyone }
   } else {
-    :everyone(days[at + 1..].first_where(below => below.page.date > page.date)?.page.date)
+    :everyone_onward(days[at + 1..].first_where(below => below.page.date > page.date)?.page.date)
   }
 
   Pending { date: page.date, scope, title: review.title(page), reason }
@@ -136,7 +152,7 @@ fn unrated(day: DayBill, client: Text) -> Pending {
   }
 }
 
-fn find_on(days: [DayBill], at: Int, rates: Rates) -> List<Pending> {
+fn find_on(days: [DayBill], at: Int, terms: Map<Text, Terms>, rates: Rates) -> List<Pending> {
   require 0 <= at < days.size
   claim every found in result { found.date == days[at].page.date }
   claim every found in result {
@@ -144,13 +160,13 @@ fn find_on(days: [DayBill], at: Int, rates: Rates) -> List<Pending> {
   }
 
   claim every client: Text {
-    is_pending(days[at], client, rates) == any found in result { found.is_for(client) }
+    is_pending(days[at], client, terms, rates) == any found in result { found.is_for(client) }
   }
 
   day = days[at]
   match day.status {
-    :held(doubt) => [held(days, at, review.reason(day.page, doubt))]
-    :no_terms(missing) => [held(days, at, missing.reason())]
+    :held(doubt) => [held(days, at, terms, review.reason(day.page, doubt))]
+    :no_terms(missing) => [held(days, at, terms, missing.reason())]
     :billed(_, charges) => {
       clients = charges.keys().filter(client => rates.in_force(client, day.page.date) is none)
       clients.sorted().map(client => unrated(day, client))
@@ -169,10 +185,10 @@ pub spec fn lists(
 }
 
 // `days` is in the diary's order, and the result is in order of date.
-pub fn find(days: [DayBill], rates: Rates) -> List<Pending> {
+pub fn find(days: [DayBill], terms: Map<Text, Terms>, rates: Rates) -> List<Pending> {
   claim every client: Text, period: Period {
     every at in 0..days.size {
-      if counts(days, at, client, rates, period) {
+      if counts(days, at, client, terms, rates, period) {
         lists(result, days[at].page.date, client, rates, period)
       }
     }
@@ -182,7 +198,7 @@ pub fn find(days: [DayBill], rates: Rates) -> List<Pending> {
     every day in result {
       if day.counts_for(client, rates, period) {
         any at in 0..days.size {
-          day.date == days[at].page.date and counts(days, at, client, rates, period)
+          day.date == days[at].page.date and counts(days, at, client, terms, rates, period)
         }
       }
     }
@@ -192,15 +208,15 @@ pub fn find(days: [DayBill], rates: Rates) -> List<Pending> {
   for at in 0..days.size {
     invariant every client: Text, period: Period {
       every i in 0..at {
-        if counts(days, i, client, rates, period) {
+        if counts(days, i, client, terms, rates, period) {
           lists(found, days[i].page.date, client, rates, period)
         }
       }
     }
 
-    here = find_on(days, at, rates)
+    here = find_on(days, at, terms, rates)
     prove every client: Text, period: Period {
-      if counts(days, at, client, rates, period) {
+      if counts(days, at, client, terms, rates, period) {
         lists(here, days[at].page.date, client, rates, period)
       }
     }

@@ -12,7 +12,7 @@ fn counted(lines: Str, dates: Str, client: Text? = none) -> Text {
   known = rates.parse("client,from,rate,cap\n{rows}", agreed)
   days = billing.bill(diary.parse(lines.replace(";", "\n")).pages, clock.any_hour, agreed)
   wanted = period.parse(dates)
-  counting = find(days, known).filter(day => match client {
+  counting = find(days, agreed, known).filter(day => match client {
     some(name) => day.counts_for(name, known, wanted)
     none => day.counts_for_anyone(known, wanted)
   })
@@ -35,6 +35,31 @@ test "a client with no terms holds the day for themselves and the others in it" 
   reason = "2027-01-04: line 2: zed has no terms"
   expect counted("2027-01-04; 9 + zed; 5 .", "2027-01") == reason
   expect counted("2027-01-04; 9 + zed; 1 + a; 5 .", "2027-01", "a") == reason
+}
+
+test "a held day that names someone with no terms is pending for everyone, on its date alone" {
+  day = "2027-01-04; 9a + break; 10a {each("+", ">", "<", "~ 5")} zed"
+  expect counted(day, "2027-01-04..2027-01-04", each("a", "capped", "unrated"))
+    .starts_with("2027-01-04: line 3: ")
+  expect counted(day, "2027-01-05..2027-01-31", "a") == ""
+  expect counted(day, each("2027-01-01..2027-01-03", "2027-02")) == ""
+}
+
+test "under a cap, a name with no terms counts from earlier in the month" {
+  day = "9999-12-30; 9 + zed; 5 ."
+  reason = "9999-12-30: line 2: zed has no terms"
+  expect counted(day, "9999-12-31..9999-12-31") == reason
+  expect counted(day, "9999-12-31..9999-12-31", "capped") == reason
+}
+
+test "only the part of a repeated date that has a name with no terms is pending for everyone" {
+  expect counted("2027-01-04; 9 + zed; 5 .; 2027-01-04; 9 + capped; 5 .", "2027-01", "a")
+    == "2027-01-04: this date is in the diary more than once"
+}
+
+test "a name with no terms leaves a billed day alone, and a bad line's later dates too" {
+  expect counted("2027-01-04; 9 + zed; 9 + a; 5 .", "2027-01") == ""
+  expect counted("2027-01-29; 9 + zed; 5 ?", "2027-02", "a") == not_shorthand
 }
 
 test "a day with no rate is pending for that client alone, even if it's rounded to nothing" {
