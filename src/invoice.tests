@@ -560,3 +560,37 @@ test "a name with no terms makes a draft for every client for whom its day count
 
     """
 }
+
+test "a comment after a mark isn't on the invoice, and doesn't hold its day" with scenarios {
+  days = [
+    "2027-01-04; 9 + acme # slow payer; 10 > bolt bug #42 in C# #again! #7",
+    "11 < acme # back to it; 2 ~ 30 bolt #my fault; 5 . # done",
+  ]
+  result = run("2027-01", days, "acme,2026-01-01,100,; bolt,2026-01-01,200,")
+  expect result.exit_code == 0 and result.stderr.is_empty()
+  expect result.stdout == """
+    Invoice for acme, 2027-01-01 to 2027-01-31
+    Date        Billed    Rate  Amount
+    2027-01-04    6:30  100.00  650.00
+    Total         6:30          650.00
+
+    Timesheet for acme, rounded up to 15 minutes
+    2027-01-04  09:00-10:00  1:00  lines 2-3
+    2027-01-04  11:00-13:30  2:30  lines 4-5
+    2027-01-04  14:00-17:00  3:00  lines 5-6
+    2027-01-04  worked       6:30  billed 6:30
+    Total       worked       6:30  billed 6:30
+
+    Invoice for bolt, 2027-01-01 to 2027-01-31
+    Date        Billed    Rate  Amount
+    2027-01-04    1:30  200.00  300.00
+    Total         1:30          300.00
+
+    Timesheet for bolt, rounded to the nearest 6 minutes, and at least 0:30 a day
+    2027-01-04  10:00-11:00  1:00  lines 3-4    bug #42 in C#
+    2027-01-04  13:30-14:00  0:30  line 5
+    2027-01-04  worked       1:30  billed 1:30
+    Total       worked       1:30  billed 1:30
+
+    """
+}

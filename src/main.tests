@@ -352,3 +352,42 @@ test "compare shows what the old reader makes of a forgotten <" with scenarios {
       """
   })
 }
+
+test "rewrite gives a settled day's comments their own lines, in order" with scenarios {
+  marks = "9 + acme audit # slow payer\n# ring the bank\n10 > bolt bug #42\n11 < #back\n5 . # done"
+  with_tool(() => {
+    write_file("diary", "2027-01-04\n{marks}\n2027-01-05\n9 + #acme\n5 . # done\n")
+    result = run_command("rewrite diary")
+    expect result.exit_code == 1 and result.stderr.ends_with("not every line is shorthand\n")
+    expect result.stdout == """
+      2027-01-04
+      9a + acme audit
+      10a + bolt bug #42
+      11a + acme audit
+      5p .
+      # slow payer
+      # ring the bank
+      #back
+      # done
+      2027-01-05
+      9 + #acme
+      5 . # done
+
+      """
+  })
+}
+
+test "compare shows that the old reader takes a comment for a note" with scenarios {
+  with_tool(() => {
+    write_file("diary", "2027-01-04\n9 + acme audit # private\n5 .\n")
+    result = run_command("compare diary")
+    expect result.exit_code == 1
+    expect result.stdout == """
+      2027-01-04 (line 1): the readers differ
+        new  09:00-17:00  acme audit            lines 2-3
+        old  09:00-17:00  acme audit # private
+      The readers agree on 0 of 1 day.
+
+      """
+  })
+}
