@@ -1,3 +1,5 @@
+import ./drawn
+
 fn mark_of(text: Str) -> Mark { parse_entry(Line { number: 1, text }).mark }
 
 test "each mark is read" {
@@ -35,6 +37,21 @@ test "a bad line spoils only its own page" {
 test "a form feed or a spare CR at either end of a line is only white space" {
   page = parse("# January\r\r\n\u{c}2027-01-04\n\r9 + a\r\r\n\u{c}\n5 .\r").pages[0]
   expect page.entries.size == 2 and page.bad_lines.is_empty()
+}
+
+// All that's billed or printed for a client comes from a page's date and entries.
+test "adding any comment to a diary's marks changes no entry" (seed: Int, remark: Text) {
+  // With a line break it would be another line or a bad one, and with a digit first, a note.
+  if remark.chars.any(c => c is '\n'..='\r' | '\u{85}' | '\u{2028}' | '\u{2029}') { return }
+  comment = if remark.get(0) is some('0'..='9') { "# {remark}" } else { "#{remark}" }
+  written = drawn.draw(seed)
+  var lines = written.text.lines().map(line => "{line}")
+  for day in written.days {
+    for mark in day.marks { lines[mark.line - 1].add(" {comment}") }
+  }
+
+  expect parse(lines.join("\n")).pages.map(page => (page.date, page.entries, page.bad_lines))
+    == parse(written.text).pages.map(page => (page.date, page.entries, page.bad_lines))
 }
 
 expect parse("\n9 + acme\n2027-01-04") fails NoDate { line: 2 }

@@ -16,7 +16,7 @@ pub type Action =
 
 // `could_be` is in order, and `--hours` narrows it only if the time is bare.
 pub data Time { word: Text, could_be: List<Int>, is_bare: Bool = false }
-pub data Mark { line: Int, time: Time, action: Action }
+pub data Mark { line: Int, time: Time, action: Action, comment: Text }
 
 // `words` is the text with single spaces. Only a line that isn't shorthand has a complaint.
 pub data Line { number: Int, text: Text, words: Text, complaint: Text? = none }
@@ -58,7 +58,8 @@ pub fn Drawn.hours_option(self) -> Text {
 }
 
 pub const clients: List<Text> = ["acme", "Acme", "bolt", "école"]
-const notes: List<Text> = ["", "", "", "plan", "ask bolt", "room #4 > 3", "2027-01-04"]
+const notes: List<Text> = ["", "", "", "plan", "ask bolt", "room #4 > 3", "#0 in C#", "2027-01-04"]
+const comments: List<Text> = ["#", "#bolt", "# slow payer", "# 5 .", "##7 #8 # again"]
 const asides: List<Text> = ["", "# called back", "#9 + bolt", "# 2027-01-05"]
 
 const far_apart: List<Text> = [
@@ -67,16 +68,25 @@ const far_apart: List<Text> = [
 ]
 
 const not_a_time = "expected a date such as 2027-01-04, or a time such as 9, 9:15, 2p or 14:30"
+const not_a_mark = "expected + CLIENT, > CLIENT, <, < CLIENT, ~ MINUTES CLIENT or . after the time"
 
 const bad_lines: List<(Text, Text)> = [
   ("2027-02-29", not_a_time),
   ("13p + acme", not_a_time),
-  ("12 lunch", "expected + CLIENT, > CLIENT, <, < CLIENT, ~ MINUTES CLIENT or . after the time"),
+  ("2027-01-06 # Wednesday", not_a_time),
+  ("12 lunch", not_a_mark),
+  ("12 # + acme", not_a_mark),
   ("3 ~ 0 bolt", "expected a number of minutes from 1 to 1440 after ~"),
 ]
 
-// On a careful day, no time is bare.
-type Author { rng: Rng, drawn: Drawn = Drawn {}, line_count: Int = 0, is_careful: Bool = false }
+// On a careful day, no time is bare. On a chatty one, some marks have comments.
+type Author {
+  rng: Rng,
+  drawn: Drawn = Drawn {},
+  line_count: Int = 0,
+  is_careful: Bool = false,
+  is_chatty: Bool = false,
+}
 
 fn Author.pick<T: Copy>(edit self, choices: [T]) -> T { choices[@rng.below(choices.size)] }
 
@@ -167,8 +177,9 @@ fn Author.choose(edit self, open: [OpenJob], elapsed: Int) -> Action {
 
 fn Author.add_mark(edit self, edit day: Day, minute: Int, action: Action) {
   time = @spell(minute)
-  line = @write("{time.word} {action.words()}")
-  day.marks.push(Mark { line: line.number, time, action })
+  comment = if @is_chatty and @rng.chance(0.3) { @pick(comments) } else { "" }
+  line = @write("{time.word} {action.words()} {comment}".trim())
+  day.marks.push(Mark { line: line.number, time, action, comment })
   day.body.push(line)
   @add_other_lines(edit day)
 }
@@ -193,6 +204,7 @@ fn Author.add_day(edit self, date: Str) {
   @add_other_lines(edit day)
 
   @is_careful = @rng.chance(0.15)
+  @is_chatty = @rng.chance(0.4)
   var start = @pick([0, 360, 420, 540, 540, 720, 1140, @rng.below(1441)])
   if @is_careful and @rng.chance(0.15) { start = 1440 }  // Only 12a can leave this day in doubt.
   var now = start, open = List<OpenJob>()

@@ -197,13 +197,20 @@ fn with_blanks_emptied(lines: [drawn.Line]) -> Text {
   lines.map(line => if line.words.is_empty() { "\n" } else { "{line.text}\n" }).join("")
 }
 
+// What's left of a mark's line is its comment, spaced as it was written.
+fn without_mark(day: Day, line: drawn.Line) -> drawn.Line? {
+  mark = day.marks.first_where(it => it.line == line.number) else return line
+  if mark.comment.is_empty() { return none }
+  parts = line.text.split('#').list()
+  drawn.Line { ..line, text: "#" + parts.last_items(mark.comment.count("#")).join("#") }
+}
+
 fn expected_page(day: Day, worked: Worked) -> Text {
   var text = "{day.date()}\n"
   runs = joined(worked)
   for run in runs { text.add("{exact_time(run.start)} + {job_text(run)}\n") }
   if runs.last() is some(run) { text.add("{exact_time(run.end)} .\n") }
-  asides = day.body.filter(line => day.marks.all(mark => mark.line != line.number))
-  text + with_blanks_emptied(asides)
+  text + with_blanks_emptied(day.body.filter_map(line => without_mark(day, line)))
 }
 
 fn expected_rewrite(diary: Drawn) -> CommandResult {

@@ -124,12 +124,26 @@ pub fn read(diary: Drawn, day: Day) -> Worked {
   follow(day.marks, times)
 }
 
+// To the old reader, a comment is more of the note, and spoils a mark that can't have one.
+fn with_comment_as_note(mark: Mark) -> Mark? {
+  if mark.comment.is_empty() { return mark }
+  var misread = copy mark
+  match edit misread.action {
+    :start(job) | :interrupt(job) | :correct(_, job) =>
+      job.note = "{job.note} {mark.comment}".trim()
+    else => return none
+  }
+
+  misread
+}
+
 // Reads a day as the old reader does. It starts from 7am if it can, and takes each later time as
 // early as it can.
 pub fn guess(day: Day) -> Worked? {
   if day.body.any(line => line.complaint is not none) { return none }
-  var times = List<Int>()
+  var marks = List<Mark>(), times = List<Int>()
   for mark in day.marks {
+    marks.push(try with_comment_as_note(mark))
     could_be = mark.time.could_be
     times.push(match times.last() {
       some(previous) => try could_be.first_where(time => time >= previous)
@@ -137,7 +151,7 @@ pub fn guess(day: Day) -> Worked? {
     })
   }
 
-  follow(day.marks, times, is_old_reader: true) catch _ { return none }
+  follow(marks, times, is_old_reader: true) catch _ { return none }
 }
 
 pub fn billed(deal: Deal, worked: Int) -> Int {
