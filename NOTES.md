@@ -20,6 +20,7 @@ None.
 14. With no `weekend` column, or only 0 or nothing in it, a day is charged just its minutes at its rate, within the cap, and its row says nothing of weekends.
 15. No day is billed in which a stop comes while the task in hand is one that `>` began.
 16. No invoice is final while a held day in its period names someone with no terms.
+17. A comment never shows on a timesheet or an invoice, and adding one to a mark never changes what's billed.
 
 ## Other rules that a user would notice
 - The marks and the rounding terms are those in README.md.
@@ -35,9 +36,10 @@ None.
 - A day with several faults is held for the first of these: a repeated date, a bad line, its readings, a gap of over 10 hours, a bad mark, a client with no terms.
 - A day that's held for a gap of over 10 hours is reported at the later line of the first such pair of marks.
 - A line of only no-break or other Unicode spaces is blank. The old reader refuses it, so `compare` reports that day, or exits with 3 if the line is before the first date. `rewrite` empties each blank line outside a held day, so the old reader can read the result.
-- A line ends in LF or CR LF. One with another kind of line break in it, such as a lone CR or U+2028, is a bad line, even if it begins with `#`. A CR or a form feed at either end of a line is only white space.
+- A line ends in LF or CR LF. One with another kind of line break in it, such as a lone CR or U+2028, is a bad line, even if it begins with `#` or the break is in a mark's comment. A CR or a form feed at either end of a line is only white space.
 - Anything but comments before the first date stops the run.
-- A client's name is one word, and its case matters. Terms for a name that no diary line could hold stop the run.
+- A client's name is one word, and its case matters. Terms for a name that no diary line could hold, such as `#acme`, stop the run. `#1` is a name.
+- Spaces and tabs separate words, and a no-break space doesn't. So a `#` that follows one doesn't start a comment.
 - A client with no terms is reported at the day's first line whose mark names them. A word in a note or a comment doesn't count. Of several such clients, the one who has the earliest minute is reported.
 - `nearest` rounds a tie up. The minimum needn't be a multiple of the step, and isn't due if all of a client's time was corrected away.
 - Timesheets are in order of client, and then of date.
@@ -45,7 +47,7 @@ None.
 - `compare` gives the old reader the diary as it is, with no tidying.
 - `compare` joins neighboring intervals that have the same client and note. A held day never counts as agreeing, and shows what the old reader made of it.
 - `compare` and `rewrite` read no terms, so a client with no terms holds a day only in `bill` and `invoice`.
-- `rewrite` writes a settled day as plain starts with exact times, followed by its comments. A task that ended up with no minutes is dropped, with its note, and nothing shows which minutes were corrected. Every line ends in LF. Otherwise a held day is copied as it is, and named on standard error.
+- `rewrite` writes a settled day as plain starts with exact times, followed by its comments, in order. A mark's comment gets a line of its own, as it was written from its `#` on. A task that ended up with no minutes is dropped, with its note, and nothing shows which minutes were corrected. Every line ends in LF. Otherwise a held day is copied as it is, and named on standard error.
 - A rate or a cap is digits, with or without a point and one or two more, so `.5`, `5.`, `+5`, `1e3` and `1.500` are refused. A cap of 0 is a cap. Dates in the rates and the period are written in full, as `2027-01-04` is.
 - All of the rates are checked, even with `--client`. As in the terms, spaces around a cell, blank rows and other columns are ignored.
 - A day that had no cap still uses up one that begins later in its month. A period that covers part of a month has the whole month's cap.

@@ -24,6 +24,8 @@ A date such as `2027-01-04`, alone on its line, begins a day. Each later line is
 
 Write `break` in place of a client for time that nobody pays for, as in `12 > break lunch`.
 
+A client sees a note, but not a comment. After a line's time, the first word that begins with `#` starts a comment, unless one of 0 to 9 directly follows that `#`. So `9 + acme # slow payer` and `5 . # done` are read without their comments, `bug #42` and `C#` are notes, and `9 + #acme` is a bad line. A date can't have a comment. Below the timesheets, `bill` lists held days for you with their comments. The old reader takes a mark's comment for a note, or can't read the line, and `compare` reports that.
+
 A stop holds its day if the task in hand was begun by `>`, even if that task is a break, or was itself interrupted and resumed. If an interruption really ran until five, write `5 <` and then `5 .`. A task that `+` began may be stopped with interrupted work beneath it, as in `12 > break`, `1 + bolt`, `5 .`. So the rule has a limit: a later `+` or `< CLIENT` can hide a forgotten `<`, and the interruption is then billed until the next mark that ends or interrupts it.
 
 `9` or `2:30` may be morning or afternoon. `9a`, `2:30pm`, `09:00` and `14:30` are exact. A day's times never go backward, which settles `9` … `5`, but not `9` … `11`. A day with more than one reading is left unbilled, and shown with its earliest and latest readings. To settle it, add am or pm, write midnight as `0:00` or `24:00`, or say when such times can be, as with `--hours 7-19`. A day is also held if it has no reading, a line or a mark that makes no sense, no final stop, a repeated date or a client with no terms.

@@ -76,7 +76,10 @@ pub fn Mark.client(self) -> Text? {
 }
 
 pub fn is_client_name(name: Str) -> Bool {
-  name.words().list() == [name] and not has_line_break(name) and name != break_name
+  name.words().list() == [name]
+    and not has_line_break(name)
+    and not starts_comment(name)
+    and name != break_name
 }
 
 // An editor may show it as several lines, so a note or a comment could hide a mark.
@@ -84,7 +87,27 @@ fn has_line_break(text: Str) -> Bool {
   text.trim().chars.any(c => c is '\r' | '\u{b}' | '\u{c}' | '\u{85}' | '\u{2028}' | '\u{2029}')
 }
 
-pub fn Line.is_comment(self) -> Bool { @text.trim().starts_with("#") and not has_line_break(@text) }
+fn Line.is_comment(self) -> Bool { @text.trim().starts_with("#") and not has_line_break(@text) }
+
+// After a line's time, a word such as #42 is a note and not a comment.
+fn starts_comment(words: [u8]) -> Bool {
+  words.starts_with("#") and words.get(1) is not some('0'..='9')
+}
+
+// Returns a line's time and mark, and any comment after them, from its # on.
+fn Line.cut_at_comment(self) -> (Str, Str?) {
+  for at in 1..@text.size {
+    if @text[at - 1].is_space() and starts_comment(@text.bytes[at..]) {
+      return (@text[..at], @text[at..])
+    }
+  }
+
+  (@text, none)
+}
+
+pub fn Line.comment(self) -> Str? {
+  if @is_comment() { @text } else { @cut_at_comment().1 }
+}
 
 fn Line.is_ignored(self) -> Bool { @text.is_blank() or @is_comment() }
 
@@ -128,7 +151,7 @@ fn Page.add(edit self, line: Line) {
 
 fn parse_entry(line: Line) -> Entry {
   if has_line_break(line.text) { fail Flaw.not_one_line }
-  words = line.text.words().list()
+  words = line.cut_at_comment().0.words().list()
   time = clock.parse_time(words[0]) else fail Flaw.not_a_time
   Entry { line: line.number, time, mark: parse_mark(words[1..]) }
 }

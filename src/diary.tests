@@ -19,6 +19,21 @@ test "a line that isn't shorthand is refused" {
   expect mark_of("9 ~ {each("0", "-5", "1441", "1h")} acme") fails Flaw.not_a_length
 }
 
+test "a word that begins with # starts a comment, unless 0 to 9 comes next" {
+  comment = each("#", "#x", "# 42", "##1", "#-1", "#٣", "#é #1")
+  expect mark_of("9 + #1 C# #0 #9x{each(" ", "\t")}{comment}")
+    == :start(Task { party: :client("#1"), note: "C# #0 #9x" })
+}
+
+test "a mark has to be whole without its comment" {
+  expect mark_of(each("9 # .", "9 + #acme", "9 ~ 20 #a", "9 .# a", "9 . #1")) fails Flaw.not_a_mark
+  expect mark_of(each("9# .", "2027-01-04 # Monday")) fails Flaw.not_a_time
+}
+
+test "a line break in a comment can't hide the next mark" {
+  expect mark_of("9 + a # hm{each("\r", "\u{2028}")}12 + b") fails Flaw.not_one_line
+}
+
 test "pages keep their line numbers" {
   diary = parse("\u{feff}# January\r\n2027-01-04\r\n9 + a\r\n\r\n # hm\r\n5 .\r\n2027-01-05 ")
   expect diary.preamble == [Line { number: 1, text: "# January" }]

@@ -68,7 +68,9 @@ pub fn parse(text: Str) -> Map<Text, Terms> {
   for row in rows {
     name = row.client
     if not diary.is_client_name(name) {
-      fail BadTerms { message: "a client's name is one word other than break, and not \"{name}\"" }
+      fail BadTerms {
+        message: "a client's name is one word other than break or a comment, and not \"{name}\"",
+      }
     }
 
     if by_client.has(name) { fail BadTerms { message: "{name} is listed twice" } }

@@ -31,7 +31,7 @@ test "terms that can't be applied are refused" {
   expect refusal(header + "a,6,up,-1").contains("minimum")
   expect refusal("client,step,rounding,minimun\na,6,up,30").contains("minimum")
   expect refusal(header + "a,6,up,\na,6,up,") == "a is listed twice"
-  expect refusal(header + "{each("break", "a b", "")},6,up,").contains("one word")
+  expect refusal(header + "{each("break", "a b", "", "#a")},6,up,").contains("one word")
 }
 
 test "a line break in a name's cell doesn't hide that the client is listed twice" {
@@ -39,7 +39,20 @@ test "a line break in a name's cell doesn't hide that the client is listed twice
 }
 
 test "a diary can name every client who has terms" {
-  pieces: List<Text> = ["", "a", "break", "#", " ", "\t", "\n", "\r", "\u{c}", "\u{a0}", "\u{2028}"]
+  pieces: List<Text> = [
+    "",
+    "a",
+    "break",
+    "#",
+    "7",
+    " ",
+    "\t",
+    "\n",
+    "\r",
+    "\u{c}",
+    "\u{a0}",
+    "\u{2028}",
+  ]
   for first in pieces {
     for second in pieces {
       agreed = parse(header + "\"{first}{second}\",6,up,") catch _ { continue }
