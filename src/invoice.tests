@@ -594,3 +594,10 @@ test "a comment after a mark isn't on the invoice, and doesn't hold its day" wit
 
     """
 }
+
+test "a column that's headed Weekend stops the run" with scenarios {
+  days = ["2027-01-09; 9 + acme; 5 ."]
+  expect run("2027-01", days, "acme,2027-01-01,100,,50", "client,from,rate,cap,Weekend") == refusal(
+    "rates: the heading \"Weekend\" must be exactly weekend, or not have that word in it"
+  )
+}
