@@ -126,3 +126,37 @@ test "any other weekend value is refused, by the column's name" {
   expect refusal(weekend_header + "a,2027-01-01,1,,{cell}")
     == "weekend: must be a percentage from 0 to 200, in digits alone, on line 2"
 }
+
+// Each bit of `capitals` is the case of one letter.
+fn weekend_in_case(capitals: Int) -> Text {
+  List
+    .filled_by(7, at => {
+      word = if ((capitals >> at) & 1) == 1 { "WEEKEND" } else { "weekend" }
+      "{word[at..at + 1]}"
+    })
+    .join("")
+}
+
+test "a heading that has weekend in it gives the premium, or is refused by name" {
+  before = each("", " ", "\t", "\u{a0}", "\u{feff}", "long_")
+  after = each("", "  ", "\t", "\u{200b}", "s", " %")
+  for capitals in 0..128 {
+    heading = "{before}{weekend_in_case(capitals)}{after}"
+    text = "client,from,{heading},rate,cap\na,2027-01-01,50,1,"
+    if heading.trim() == "weekend" {
+      expect percentages(text) == [50]
+    } else {
+      expect refusal(text).contains("\"{heading}\"")
+    }
+  }
+}
+
+test "such a heading is refused beside a proper one or its twin, and with no rows" {
+  start = each("", "\u{feff}", "\n\r\n")
+  expect refusal("{start}Weekend,client,from,rate,cap,{each("weekend", "Weekend")}")
+    .contains("\"Weekend\"")
+}
+
+test "other headings are ignored, and so is the word in a cell" {
+  expect percentages("client,from,rate,cap,week\na,2027-01-01,1,,Weekends") == [0]
+}
