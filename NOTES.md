@@ -51,7 +51,7 @@ None.
 - A rate or a cap is digits, with or without a point and one or two more, so `.5`, `5.`, `+5`, `1e3` and `1.500` are refused. A cap of 0 is a cap. Dates in the rates and the period are written in full, as `2027-01-04` is.
 - All of the rates are checked, even with `--client`. As in the terms, spaces around a cell, blank rows and other columns are ignored.
 - A day that had no cap still uses up one that begins later in its month. A period that covers part of a month has the whole month's cap.
-- A weekend percentage may have leading zeros, so `050` is shown as `weekend +50%`. A column that's headed `Weekend` or `weekends` is one of the other columns, and is ignored.
+- A weekend percentage may have leading zeros, so `050` is shown as `weekend +50%`.
 - A weekend row that the cap reduced has both remarks, as in `capped from 1200.00  weekend +50%`. The amount that it's capped from includes the premium.
 - A day that's rounded down to nothing still needs a rate.
 - `< acme` and `~ 20 acme` name acme, and a note doesn't. A held day that names no client and has no bad line is pending for nobody.

@@ -72,7 +72,7 @@ prints:
     2027-01-05  worked       2:00  billed 2:00
     Total       worked       2:28  billed 2:30
 
-RATES may also have a `weekend` column, for a premium on Saturdays and Sundays. It's a percentage from 0 to 200, in digits alone, and empty means 0. Any other value, such as `50%`, stops the run. Like the rate, it's in force until that client's next row, so write it again in each new row.
+RATES may also have a `weekend` column, for a premium on Saturdays and Sundays. It's a percentage from 0 to 200, in digits alone, and empty means 0. Any other value, such as `50%`, stops the run. So does any other heading that has that word in it, in any case, such as `Weekend` or `weekends`, even beside a proper one. Like the rate, a percentage is in force until that client's next row, so write it again in each new row.
 
     client,from,rate,cap,weekend
     acme,2027-01-01,100.10,,50

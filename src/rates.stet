@@ -1,6 +1,7 @@
 // Each client's dated rates, monthly caps and weekend premiums, and the CSV file that lists them.
 import csv
 import time { Date }
+import unicode
 import ./terms { Terms }
 
 pub type Money = Decimal(2)
@@ -110,7 +111,23 @@ Row is csv.Csv
 
 pub data BadRates { message: Text }
 
+const padding = ascii_set(" \t")  // This is what `trim_cells` removes.
+
+// The weekend column is optional, so under a heading that's nearly right it would be ignored.
+fn check_headings(text: Str) {
+  var reader = csv.reader(text, ',')
+  _ = reader.next() catch e { fail BadRates { message: "{e}" } }
+  for heading in reader.row {
+    if unicode.lower(heading).contains("weekend") and heading.trim_chars(padding) != "weekend" {
+      fail BadRates {
+        message: "the heading \"{heading}\" must be exactly weekend, or not have that word in it",
+      }
+    }
+  }
+}
+
 pub fn parse(text: Str, terms: Map<Text, Terms>) -> Rates {
+  check_headings(text)
   options = csv.RecordOptions { allow_missing: ["weekend"], trim_cells: true }
   rows = csv.decode<Row>(text, ',', options) catch e { fail BadRates { message: "{e}" } }
 
