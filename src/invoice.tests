@@ -601,3 +601,10 @@ test "a column that's headed Weekend stops the run" with scenarios {
     "rates: the heading \"Weekend\" must be exactly weekend, or not have that word in it"
   )
 }
+
+test "ditto marks in the rates stop the run" with scenarios {
+  days = ["2027-01-04; 9 + acme; 5 ."]
+  rows = `acme,2026-01-01,100,,"; acme,2027-01-01,150,,"`
+  expect run("2027-01", days, rows, "client,from,rate,cap,note")
+    == refusal(`rates: a cell in the column "note" has a line break in it, on line 2`)
+}

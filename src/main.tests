@@ -391,3 +391,11 @@ test "compare shows that the old reader takes a comment for a note" with scenari
       """
   })
 }
+
+test "ditto marks in the terms stop the run" with scenarios {
+  with_tool(() => {
+    write_file("terms", "client,step,rounding,minimum,note\nacme,15,up,,\"\nbolt,6,up,,\"\n")
+    expect run_command("bill diary terms")
+      == refusal(`terms: a cell in the column "note" has a line break in it, on line 2`)
+  })
+}
