@@ -49,7 +49,8 @@ None.
 - `compare` and `rewrite` read no terms, so a client with no terms holds a day only in `bill` and `invoice`.
 - `rewrite` writes a settled day as plain starts with exact times, followed by its comments, in order. A mark's comment gets a line of its own, as it was written from its `#` on. A task that ended up with no minutes is dropped, with its note, and nothing shows which minutes were corrected. Every line ends in LF. Otherwise a held day is copied as it is, and named on standard error.
 - A rate or a cap is digits, with or without a point and one or two more, so `.5`, `5.`, `+5`, `1e3` and `1.500` are refused. A cap of 0 is a cap. Dates in the rates and the period are written in full, as `2027-01-04` is.
-- All of the rates are checked, even with `--client`. As in the terms, spaces around a cell, blank rows and other columns are ignored.
+- All of the rates are checked, even with `--client`. As in the terms, spaces around a cell, blank rows and other columns are ignored. A tab counts as a space there, and around a heading.
+- The line breaks that no cell may have are LF and each kind that makes a diary line bad, such as a lone CR or U+2028. That goes for a heading, and for either end of a cell.
 - A day that had no cap still uses up one that begins later in its month. A period that covers part of a month has the whole month's cap.
 - A weekend percentage may have leading zeros, so `050` is shown as `weekend +50%`.
 - A weekend row that the cap reduced has both remarks, as in `capped from 1200.00  weekend +50%`. The amount that it's capped from includes the premium.

@@ -41,6 +41,8 @@ A CSV file has a row for each client. `step` is in minutes, `rounding` is `up`, 
     acme,15,up,
     bolt,6,nearest,30
 
+A line break in any cell of the terms or the rates stops the run, even in a column that's ignored. Ditto marks (`"`) on two rows make such a cell, and would hide the second row.
+
 ## Invoices
 `invoice DIARY TERMS RATES PERIOD` reads the whole diary as `bill` does, and prints an invoice and its timesheet for each client with a priced day in the period. PERIOD is a month, `2027-01`, or a range with both ends included, `2027-01-04..2027-01-15`. `--client NAME` limits the run to one client.
 

@@ -82,10 +82,12 @@ pub fn is_client_name(name: Str) -> Bool {
     and name != break_name
 }
 
-// An editor may show it as several lines, so a note or a comment could hide a mark.
-fn has_line_break(text: Str) -> Bool {
-  text.trim().chars.any(c => c is '\r' | '\u{b}' | '\u{c}' | '\u{85}' | '\u{2028}' | '\u{2029}')
+pub fn is_line_break(c: Char) -> Bool {
+  c is '\n' | '\r' | '\u{b}' | '\u{c}' | '\u{85}' | '\u{2028}' | '\u{2029}'
 }
+
+// An editor may show it as several lines, so a note or a comment could hide a mark.
+fn has_line_break(text: Str) -> Bool { text.trim().chars.any(c => is_line_break(c)) }
 
 fn Line.is_comment(self) -> Bool { @text.trim().starts_with("#") and not has_line_break(@text) }
 

@@ -2,6 +2,7 @@
 import csv
 import time { Date }
 import unicode
+import ./cells
 import ./terms { Terms }
 
 pub type Money = Decimal(2)
@@ -127,6 +128,7 @@ fn check_headings(text: Str) {
 }
 
 pub fn parse(text: Str, terms: Map<Text, Terms>) -> Rates {
+  if cells.find_line_break(text) is some(message) { fail BadRates { message } }
   check_headings(text)
   options = csv.RecordOptions { allow_missing: ["weekend"], trim_cells: true }
   rows = csv.decode<Row>(text, ',', options) catch e { fail BadRates { message: "{e}" } }

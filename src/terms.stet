@@ -1,5 +1,6 @@
 // Each client's rounding terms, and the CSV file that lists them.
 import csv
+import ./cells
 import ./clock { midnight }
 import ./diary { Length }
 
@@ -59,6 +60,8 @@ Row is csv.Csv
 pub data BadTerms { message: Text }
 
 pub fn parse(text: Str) -> Map<Text, Terms> {
+  if cells.find_line_break(text) is some(message) { fail BadTerms { message } }
+
   // The minimum's column is required even if it's empty, so that a misspelled one isn't ignored.
   rows = csv.decode<Row>(text, ',', csv.RecordOptions { trim_cells: true }) catch e {
     fail BadTerms { message: "{e}" }

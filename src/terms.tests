@@ -35,7 +35,7 @@ test "terms that can't be applied are refused" {
 }
 
 test "a line break in a name's cell doesn't hide that the client is listed twice" {
-  expect refusal(header + "a,15,up,\n\"a\n\",6,down,").contains("one word")
+  expect refusal(header + "a,15,up,\n\"a\n\",6,down,").contains("line break")
 }
 
 test "a diary can name every client who has terms" {
