@@ -74,6 +74,22 @@ days = [f"{date}\n9 + c{n // 2 % 500}\n5 {'.?'[n % 2]}\n" for n, date in enumera
 pathlib.Path("backward").write_text("".join(days))
 assert invoice("backward", "rates") == (1, 9131 * 48_000, 9131)
 
+# The same dates, with a misspelled name on every other day.
+days = [f"{date}\n9 + {'cC'[n % 2]}{n // 2 % 500}\n5 .\n" for n, date in enumerate(dates)]
+pathlib.Path("misspelled").write_text("".join(days))
+assert invoice("misspelled", "rates") == (1, 9131 * 48_000, 9131)
+
+# A comment on every mark changes no byte of the timesheets, and rewrite keeps each one.
+comment = "# slow payer" * 20
+pathlib.Path("chatty").write_text("".join(f"{date}\n9 + c0 {comment}\n5 . {comment}\n" for date in dates))
+assert run("bill", "chatty", "terms") == run("bill", "steady", "terms")
+assert run("rewrite", "chatty").splitlines().count(comment) == 2 * len(dates)
+
+# Ditto marks below fifty years of rates.
+rows = [f"c0,{date},60,," + ('"\n' if date in dates[-2:] else "\n") for date in dates]
+pathlib.Path("dittos").write_text("client,from,rate,cap,note\n" + "".join(rows))
+assert invoice("steady", "dittos") == (2, 0, 0)
+
 # A month with another client every minute.
 busy_day = "".join(f"{n // 60 % 12 or 12}:{n % 60:02}{'ap'[n // 720]} + c{n}\n" for n in range(1440))
 check([busy_day + "24:00 .\n"] * 31, 31 * 1440)
@@ -85,6 +101,7 @@ check(["9a + c0\n" + "5p > c1\n5p ~ 479 c2\n" * 100_000 + "5p < c0\n6p .\n"], 54
 many_marks = "0:00 + c0\n" * 100_000
 check_held(many_marks + "11 + c1\n12p .\n", "line 100002: over 10 hours after the time before, so check both and add am or pm")
 check_held(many_marks + "9a + zed\n12p .\n", "line 100002: zed has no terms")
+check_held(many_marks + "9a > c1\n12p .\n", "line 100003: an interruption is still open, so end it with < first")
 check_held(many_marks + "12a .\n", "it has more than one reading, so write midnight as 0:00 or 24:00")
 
 # Nobody reads the output, as after `| head`. A shell shows this signal as 141.
