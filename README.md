@@ -26,7 +26,7 @@ Write `break` in place of a client for time that nobody pays for, as in `12 > br
 
 A client sees a note, but not a comment. After a line's time, the first word that begins with `#` starts a comment, unless one of 0 to 9 directly follows that `#`. So `9 + acme # slow payer` and `5 . # done` are read without their comments, `bug #42` and `C#` are notes, and `9 + #acme` is a bad line. A date can't have a comment. Below the timesheets, `bill` lists held days for you with their comments. The old reader takes a mark's comment for a note, or can't read the line, and `compare` reports that.
 
-A stop holds its day if the task in hand was begun by `>`, even if that task is a break, or was itself interrupted and resumed. If an interruption really ran until five, write `5 <` and then `5 .`. A task that `+` began may be stopped with interrupted work beneath it, as in `12 > break`, `1 + bolt`, `5 .`. So the rule has a limit: a later `+` or `< CLIENT` can hide a forgotten `<`, and the interruption is then billed until the next mark that ends or interrupts it.
+A stop holds its day if the task in hand was begun by `>`, even if that task is a break, or was itself interrupted and resumed. If an interruption really ran until five, write `5 <` and then `5 .`. A task that `+` began may be stopped with interrupted work beneath it, as in `12 > break`, `1 + bolt`, `5 .`. So the rule has a limit: a later `+` or `< CLIENT` can hide a forgotten `<`. `9 + acme`, `10 > bolt call`, `3 + crane`, `5 .` bills bolt five hours.
 
 `9` or `2:30` may be morning or afternoon. `9a`, `2:30pm`, `09:00` and `14:30` are exact. A day's times never go backward, which settles `9` … `5`, but not `9` … `11`. A day with more than one reading is left unbilled, and shown with its earliest and latest readings. To settle it, add am or pm, write midnight as `0:00` or `24:00`, or say when such times can be, as with `--hours 7-19`. A day is also held if it has no reading, a line or a mark that makes no sense, no final stop, a repeated date or a client with no terms.
 
@@ -100,6 +100,7 @@ The rule for a bad line has a limit: it takes the mistyped date to be in order. 
 - A billed day has one charge for each client who has time in it. That charge is the number of minutes that are theirs, rounded once by their terms, and then raised to their minimum.
 - A day is billed only if its times have exactly one reading. One with more is held for that reason, unless it has a repeated date or a bad line too. The two readings that are kept for review are its earliest and its latest.
 - No day is billed with more than 10 hours between neighboring marks if either of their times is bare. So none is billed where a time seems to go back by less than two hours from the one above it, and either is bare. A day is held for such a gap only if it has one.
+- No day is billed in which a stop comes while the task in hand is one that `>` began. So none is billed where the marks that lead up to a stop have more `>` than `<`, with no `+` or `< CLIENT` among them.
 - A day is always billed if its date is written once, its lines are shorthand, it has one reading and no such gap, its marks make sense and end all its work, and each client with time in it has terms.
 - If a day is held for a client's terms, that client has none, and the line that's blamed is the day's first whose mark names them.
 - A client's timesheet holds each day that they're charged for, once, with just their own stretches. Its totals are the sums of those days, and aren't rounded again.
@@ -129,6 +130,6 @@ The printed invoice is only tested, which includes its totals, its timesheet, th
 
 **Checked on every run:** a rewritten diary is read back, by the same reader and with the same `--hours`, and is printed only if it passes a check. It's proved that one which passes has the same dates, that the same days are held for review, and that each minute of the other days keeps its client and note. That the old writer's work does pass is only tested, and so is that comments and held days are copied.
 
-**Only tested:** parsing; the wording, numbers and order of all that's printed, including the table of billed days; which client a held day is blamed on if several have no terms, and which line and mistake if it's held for another reason; the exit codes, of which 101 and the one for a missing main.foreign were only tried by hand; that no input causes a panic; and the Python code.
+**Only tested:** parsing, which includes that a comment is never billed or shown to a client, and that a line break in a cell or a heading such as `Weekend` stops the run; the wording, numbers and order of all that's printed, including the table of billed days; which client a held day is blamed on if several have no terms, and which line and mistake if it's held for another reason; the exit codes, of which 101 and the one for a missing main.foreign were only tried by hand; that no input causes a panic; and the Python code.
 
 The tests draw diaries of several days, with notes, comments, every kind of time, mistakes, `--hours` and varied terms (src/drawn.tests), and for `invoice`, rates, premiums and periods. They compare each command's whole output and exit code with a slow model's (src/slow_reader.tests, src/printed.tests and src/slow_invoice.tests), apart from the widths of columns, which rest on examples. The scripts in test/ run fifty years of diary through each command.

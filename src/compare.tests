@@ -44,7 +44,7 @@ test "an old reader that finds other days is refused" {
   expect compared("9 + a; 5 .") fails DifferentDays {}
 }
 
-// The real old reader only ever differs on am and pm, so these answers are made up.
+// The real old reader only ever differs on am, pm and comments, so these answers are made up.
 test "any other difference in a stretch is listed, and its neighbors aren't" {
   first = Stretch { start: 540, end: 600, who: "a", note: "" }
   second = Stretch { start: 600, end: 1020, who: "b", note: "call" }
