@@ -165,10 +165,7 @@ proof fn the_unresumed_are_on_top(entries: [Entry], minutes: [Minute], from: Int
   spec lowest = open.size - unresumed(entries, from, to)
   claim lowest >= 0 and every at in lowest..open.size { open[at].is_interruption }
 
-  if from < to {
-    the_unresumed_are_on_top(entries, minutes, from, to - 1)
-    prove makes_sense(entries, minutes, to - 1)
-  }
+  if from < to { the_unresumed_are_on_top(entries, minutes, from, to - 1) }
 }
 
 pub proof fn sound_marks_forget_no_resume(entries: [Entry], minutes: [Minute]) {
