@@ -14,13 +14,10 @@ None.
 8. No day is billed with more than 10 hours between neighboring marks, unless neither of their times is bare.
 9. A day's amount is the same in every period that has it, with or without `--client`.
 10. No day's charge takes its month past the cap in force that day.
-11. An invoice that isn't a draft has every day of its period with time for that client, at `bill`'s minutes, and no other client's time. README.md gives the limit for a mistyped date.
+11. A final invoice has every day of its period with time for that client, at `bill`'s minutes, and no other client's time. So none is final while a held day in its period could be theirs, as one that names someone with no terms could. README.md gives the limits, such as a mistyped date.
 12. Only a Saturday or a Sunday ever carries a premium, and only by its own client's row that's in force that day.
-13. A premium never changes the minutes that are billed.
-14. With no `weekend` column, or only 0 or nothing in it, a day is charged just its minutes at its rate, within the cap, and its row says nothing of weekends.
-15. No day is billed in which a stop comes while the task in hand is one that `>` began.
-16. No invoice is final while a held day in its period names someone with no terms.
-17. A comment never shows on a timesheet or an invoice, and adding one to a mark never changes what's billed.
+13. No day is billed in which a stop comes while the task in hand is one that `>` began.
+14. A comment never shows on a timesheet or an invoice, and adding one to a mark never changes what's billed.
 
 ## Other rules that a user would notice
 - The marks and the rounding terms are those in README.md.
