@@ -608,3 +608,39 @@ test "ditto marks in the rates stop the run" with scenarios {
   expect run("2027-01", days, rows, "client,from,rate,cap,note")
     == refusal(`rates: a cell in the column "note" has a line break in it, on line 2`)
 }
+
+test "a premium before the period uses up the cap, in rates with padding and a note"
+    with scenarios {
+  days = [
+    "2027-01-02; 9a + acme; 1p .",
+    "2027-01-09; 9a + acme; 12p .",
+    "2027-01-11; 9a + acme; 10a .",
+  ]
+  rows = `acme,2027-01-01,100,1000,050,"agreed, by phone"`
+  result = run("2027-01-04..2027-01-11", days, rows, "client,from,rate,cap, weekend ,note")
+  expect result.exit_code == 0 and result.stderr.is_empty()
+  expect result.stdout == """
+    Invoice for acme, 2027-01-04 to 2027-01-11
+    Date        Billed    Rate  Amount
+    2027-01-09    3:00  100.00  400.00  capped from 450.00  weekend +50%
+    2027-01-11    1:00  100.00    0.00  capped from 100.00
+    Total         4:00          400.00
+
+    Timesheet for acme, rounded up to 15 minutes
+    2027-01-09  09:00-12:00  3:00  lines 5-6
+    2027-01-09  worked       3:00  billed 3:00
+    2027-01-11  09:00-10:00  1:00  lines 8-9
+    2027-01-11  worked       1:00  billed 1:00
+    Total       worked       4:00  billed 4:00
+
+    """
+}
+
+test "an exponent or a timestamp in the rates stops the run" with scenarios {
+  days = ["2027-01-04; 9 + acme; 5 ."]
+  expect run("2027-01", days, "acme,2027-01-01,1e3,") == refusal(
+    "rates: rate: must be a plain number from 0 to 10000000, with two decimals at most, on line 2"
+  )
+  expect run("2027-01", days, "acme,2027-01-01T00:00:00Z,100,")
+    == refusal("rates: from: must be a date such as 2027-01-04, on line 2")
+}

@@ -399,3 +399,121 @@ test "ditto marks in the terms stop the run" with scenarios {
       == refusal(`terms: a cell in the column "note" has a line break in it, on line 2`)
   })
 }
+
+test "corrections reach back over a break, over each other and from after the stop" with scenarios {
+  days: List<Text> = [
+    "2027-01-04; 9 + acme plan; 10 > bolt call; 10:20 > crane; 10:40 < acme; 12 > break; 1 <; 1:10 ~ 40 bolt; 1:20 ~ 15 crane; 5 .; 6 ~ 20 bolt",
+  ]
+  with_tool(() => {
+    write_file("diary", days.join("; ").replace("; ", "\n"))
+    result = run_command("bill diary terms")
+    expect result.exit_code == 0 and result.stderr.is_empty()
+    expect result.stdout == """
+      Timesheet for acme, rounded up to 15 minutes
+      2027-01-04  09:00-10:00  1:00  lines 2-3    plan
+      2027-01-04  10:40-12:00  1:20  lines 5-6    plan
+      2027-01-04  13:20-17:00  3:40  lines 9-10   plan
+      2027-01-04  worked       6:00  billed 6:00
+      Total       worked       6:00  billed 6:00
+
+      Timesheet for bolt, rounded to the nearest 6 minutes, and at least 0:30 a day
+      2027-01-04  10:00-10:20  0:20  lines 3-4    call
+      2027-01-04  12:30-13:05  0:35  lines 8-9
+      2027-01-04  17:40-18:00  0:20  line 11
+      2027-01-04  worked       1:15  billed 1:18
+      Total       worked       1:15  billed 1:18
+
+      Timesheet for crane, rounded down to 15 minutes
+      2027-01-04  10:20-10:40  0:20  lines 4-5
+      2027-01-04  13:05-13:20  0:15  line 9
+      2027-01-04  worked       0:35  billed 0:30
+      Total       worked       0:35  billed 0:30
+
+      Billed days  worked  breaks  span
+      2027-01-04     7:50    1:10  9:00
+
+      """
+  })
+}
+
+test "each held day is shown with its own reason, and an empty day is billed" with scenarios {
+  days: List<Text> = [
+    "2027-01-04; 9a > acme",
+    "2027-01-05; 9 + acme; 5 < bolt",
+    "2027-01-06; 9 + acme; 9:10 ~ 11 bolt; 5 .",
+    "2027-01-07; 10p + acme; 1 .",
+    "2027-01-08; # holiday",
+    "2027-01-11; 9 + acme; 5 .",
+    "2027-01-11; 5p .",
+  ]
+  with_tool(() => {
+    write_file("diary", days.join("; ").replace("; ", "\n"))
+    result = run_command("bill diary terms")
+    expect result.exit_code == 1 and result.stderr.is_empty()
+    expect result.stdout == """
+      Billed days  worked  breaks  span
+      2027-01-08     0:00    0:00  0:00
+
+      For review, and not billed
+      2027-01-04 (line 1): line 2: there is nothing to interrupt
+        line 2  9a > acme
+      2027-01-05 (line 3): line 5: there is no such interrupted work to resume
+        line 4  9 + acme
+        line 5  5 < bolt
+      2027-01-06 (line 6): line 8: this correction reaches back before the day's first mark
+        line 7  9 + acme
+        line 8  9:10 ~ 11 bolt
+        line 9  5 .
+      2027-01-07 (line 10): line 12: no allowed reading puts this time in order
+        line 11  10p + acme
+        line 12  1 .
+      2027-01-11 (line 15): this date is in the diary more than once
+        line 16  9 + acme
+        line 17  5 .
+      2027-01-11 (line 18): this date is in the diary more than once
+        line 19  5p .
+
+      """
+  })
+}
+
+test "the readers agree on an interruption that was corrected away, and on an afternoon"
+    with scenarios {
+  days: List<Text> = [
+    "2027-01-04; 9 + acme; 10 > bolt; 10:20 <; 10:20 ~ 20 acme; 11 .",
+    "2027-01-05; 1 + bolt call; 3 .",
+  ]
+  with_tool(() => {
+    write_file("diary", days.join("; ").replace("; ", "\n"))
+    expect run_command("compare diary --hours 7-19")
+      == CommandResult { stdout: "The readers agree on 2 of 2 days.\n" }
+  })
+}
+
+test "rewrite writes a pause as a break, keeps both midnights, and ends lines in LF"
+    with scenarios {
+  days: List<Text> = [
+    "# January",
+    "2027-01-04; 9 + acme plan; 10 ~ 20 bolt call; 11a .; 10p + crane; 24:00 .",
+    "2027-01-05; 0:00 + crane; 1:30a .; ",
+  ]
+  with_tool(() => {
+    write_file("diary", days.join("; ").replace("; ", "\r\n"))
+    result = run_command("rewrite diary --hours 7-19")
+    expect result.exit_code == 0 and result.stderr.is_empty()
+    expect result.stdout == """
+      # January
+      2027-01-04
+      9a + acme plan
+      9:40a + bolt call
+      10a + acme plan
+      11a + break
+      10p + crane
+      24:00 .
+      2027-01-05
+      0:00 + crane
+      1:30a .
+
+      """
+  })
+}
