@@ -10,7 +10,8 @@ import ./period { Period }
 import ./pricing { PricedDay }
 import ./rates { Rates }
 import ./terms { Terms }
-import ./timesheet
+import ./timesheet { Sheet }
+import ./workdays { workday }
 
 // It's a draft if any date is pending.
 pub data Invoice { client: Text, days: List<PricedDay>, pending: List<Date> }
@@ -70,19 +71,18 @@ fn pending_dates(found: [Pending], client: Text, rates: Rates, period: Period) -
 
 // The day is on the invoice, as `bill` has it for that client.
 spec fn Invoice.shows(self, day: DayBill) -> Bool {
-  any priced in @days { timesheet.workday(day, @client) == priced.work }
+  any priced in @days { workday(day, @client) == priced.work }
 }
 
 spec fn Invoice.has_only_its_own(self, days: [DayBill], period: Period) -> Bool {
   every priced in @days {
-    period.has(priced.work.date)
-      and any day in days { timesheet.workday(day, @client) == priced.work }
+    period.has(priced.work.date) and any day in days { workday(day, @client) == priced.work }
   }
 }
 
 spec fn is_due(day: DayBill, client: Text, rates: Rates, period: Period) -> Bool {
   period.has(day.page.date)
-    and timesheet.workday(day, client) is not none
+    and workday(day, client) is not none
     and rates.in_force(client, day.page.date) is not none
 }
 
@@ -108,9 +108,9 @@ pub fn prepare(
 
   // An invoice has the period's part of the client's days, as they're priced for the whole diary.
   claim every invoice in result.invoices {
-    timesheet.by_client(days).get(invoice.client) is some(sheet)
+    workdays.by_client(days).get(invoice.client) is some(theirs)
       and invoice.days
-        == pricing.price(invoice.client, sheet.days, rates).filter(day => period.has(day.work.date))
+        == pricing.price(invoice.client, theirs, rates).filter(day => period.has(day.work.date))
   }
 
   // Each client with a priced day in the period gets it on an invoice, unless another was chosen.
@@ -164,9 +164,9 @@ pub fn prepare(
   claim result.pending.is_empty() == is_clear(days, terms, rates, period, chosen)
 
   counting = pending_days(days, terms, rates, period, chosen)
-  sheets = timesheet.by_client(days)
-  clients = sheets.keys().sorted()
-  prove every client, _ in sheets { clients.has(client) }
+  by_client = workdays.by_client(days)
+  clients = by_client.keys().sorted()
+  prove every client, _ in by_client { clients.has(client) }
   var invoices = List<Invoice>()
   for at, client in clients {
     invariant every invoice in invoices { is_covered(invoice.client, chosen) }
@@ -192,9 +192,9 @@ pub fn prepare(
     }
 
     if chosen is some(only) and client != only { continue }
-    all_priced = pricing.price(client, sheets[client].days, rates)
-    prove every day in all_priced { sheets[client].days.has(day.work) }
-    prove every work in sheets[client].days {
+    all_priced = pricing.price(client, by_client[client], rates)
+    prove every day in all_priced { by_client[client].has(day.work) }
+    prove every work in by_client[client] {
       if rates.in_force(client, work.date) is not none {
         any day in all_priced { day.work == work }
       }
@@ -203,7 +203,7 @@ pub fn prepare(
     priced = all_priced.filter(day => period.has(day.work.date))
     prove every day in days {
       if is_due(day, client, rates, period) {
-        any it in priced { timesheet.workday(day, client) == it.work }
+        any it in priced { workday(day, client) == it.work }
       }
     }
 
@@ -233,8 +233,8 @@ pub proof fn a_day_has_one_amount(
   require prepare(days, terms, rates, periods.1, chosen.1).invoices.has(other)
 
   // `prepare` made these same calls, so this leaves out no case.
-  require timesheet.by_client(days) returns _
-  require pricing.price(one.client, timesheet.by_client(days)[one.client].days, rates) returns _
+  require workdays.by_client(days) returns _
+  require pricing.price(one.client, workdays.by_client(days)[one.client], rates) returns _
 
   claim every day in one.days {
     if periods.1.has(day.work.date) { other.days.has(day) }
@@ -284,7 +284,7 @@ fn Invoice.text(self, period: Period, terms: Terms) -> Text {
     text.add("Pending: {@pending.map(date => "{date}").join(", ")}\n")
   }
 
-  text + "\n" + timesheet.text_for(@client, terms, @days.map(day => day.work))
+  text + "\n" + Sheet(@days.map(day => day.work)).text(@client, terms)
 }
 
 pub fn Batch.text(self, period: Period, terms: Map<Text, Terms>) -> Text {

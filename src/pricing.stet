@@ -2,7 +2,7 @@
 // cap.
 import time { Date, YearMonth }
 import ./rates { Money, Percent, Price, Rate, Rates }
-import ./timesheet { Workday }
+import ./workdays { Workday }
 
 // `full` includes any premium. `amount` is what's charged, which is less if the cap reduced it.
 pub data PricedDay { work: Workday, rate: Rate, full: Money, amount: Money }
@@ -67,7 +67,7 @@ fn within_cap(full: Money, cap: Price?, used: Money) -> Money {
 // `days` has all of the client's billed days in order of date, and not just a period's, so that no
 // amount depends on the period. A day with no rate is left out.
 pub fn price(client: Text, days: [Workday], rates: Rates) -> List<PricedDay> {
-  proved require timesheet.is_in_order(days)
+  proved require workdays.is_in_order(days)
   claim result.map(day => day.work)
     == days.filter(work => rates.in_force(client, work.date) is not none)
   claim every j in 0..result.size {
