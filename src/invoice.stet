@@ -1,16 +1,12 @@
-// Puts together each client's invoice for a period, and lays it out.
-import printf
+// Puts together each client's invoice for a period.
 import time { Date }
-import unicode
 import ./billing { DayBill }
-import ./clock { length_text }
 import ./marks
 import ./pending { Pending }
 import ./period { Period }
 import ./pricing { PricedDay }
 import ./rates { Rates }
 import ./terms { Terms }
-import ./timesheet { Sheet }
 import ./workdays { workday }
 
 // It's a draft if any date is pending.
@@ -245,48 +241,4 @@ pub proof fn a_day_has_one_amount(
       if twin.work.date == day.work.date { twin == day }
     }
   }
-}
-
-type Row = List<Text>
-
-fn remarks(day: PricedDay) -> List<Text> {
-  var found = List<Text>()
-  if day.amount < day.full { found.push("capped from {day.full}") }
-  percent = day.rate.percent_on(day.work.date)
-  if percent > 0 { found.push("weekend +{percent}%") }
-  found
-}
-
-fn row(day: PricedDay) -> Row {
-  cells: Row = [
-    "{day.work.date}",
-    length_text(day.work.charge.billed),
-    "{day.rate.hourly}",
-    "{day.amount}",
-  ]
-  ending = remarks(day).join("  ")
-  if ending.is_empty() { cells } else { cells + [ending] }
-}
-
-fn Invoice.table(self) -> Text {
-  heading: Row = ["Date", "Billed", "Rate", "Amount"]
-  billed = @days.sum(day => day.work.charge.billed)
-  total: Row = ["Total", length_text(billed), "", "{@days.sum(day => day.amount)}"]
-  rows = [heading] + @days.map(day => row(day)) + [total]
-  unicode.format_table(rows, [:left, :right, :right, :right])
-}
-
-fn Invoice.text(self, period: Period, terms: Terms) -> Text {
-  kind = if @pending.is_empty() { "Invoice" } else { "Draft invoice" }
-  client = printf.replace_control_chars(@client)
-  var text = "{kind} for {client}, {period.first} to {period.last}\n{@table()}"
-  if not @pending.is_empty() {
-    text.add("Pending: {@pending.map(date => "{date}").join(", ")}\n")
-  }
-
-  text + "\n" + Sheet(@days.map(day => day.work)).text(@client, terms)
-}
-
-pub fn Batch.text(self, period: Period, terms: Map<Text, Terms>) -> Text {
-  @invoices.map(invoice => invoice.text(period, terms[invoice.client])).join("\n")
 }

@@ -9,6 +9,7 @@ import ./compare
 import ./days
 import ./diary { Diary }
 import ./invoice
+import ./invoice_layout
 import ./period
 import ./rates { Rates }
 import ./review
@@ -102,7 +103,10 @@ fn invoice_period(
     io.print_error("timesheet: {day.title} is pending: {day.reason}")
   }
 
-  Report { text: batch.text(wanted, agreed), is_clear: batch.pending.is_empty() }
+  Report {
+    text: invoice_layout.text(batch.invoices, wanted, agreed),
+    is_clear: batch.pending.is_empty(),
+  }
 }
 
 fn compare_readers(file: cli.File, hours: Hours) -> Report {
