@@ -38,11 +38,11 @@ fn price_table(days: [PricedDay]) -> Text {
 }
 
 fn invoice_text(invoice: Invoice, period: Period, terms: Terms) -> Text {
-  kind = if invoice.pending.is_empty() { "Invoice" } else { "Draft invoice" }
+  kind = if invoice.pending_dates.is_empty() { "Invoice" } else { "Draft invoice" }
   client = printf.replace_control_chars(invoice.client)
   var text = "{kind} for {client}, {period.first} to {period.last}\n{price_table(invoice.days)}"
-  if not invoice.pending.is_empty() {
-    text.add("Pending: {invoice.pending.map(date => "{date}").join(", ")}\n")
+  if not invoice.pending_dates.is_empty() {
+    text.add("Pending: {invoice.pending_dates.map(date => "{date}").join(", ")}\n")
   }
 
   text + "\n" + Sheet(invoice.days.map(day => day.work)).text(invoice.client, terms)

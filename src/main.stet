@@ -4,6 +4,7 @@ import glue
 import io
 import system
 import ./billing
+import ./books { Books, Request }
 import ./clock { Hours }
 import ./compare
 import ./days
@@ -98,14 +99,15 @@ fn invoice_period(
   }
 
   known = read_rates(rates_file, agreed)
-  batch = invoice.prepare(billing.bill(pages, hours, agreed), agreed, known, wanted, chosen)
-  for day in batch.pending {
+  books = Books { days: billing.bill(pages, hours, agreed), terms: agreed, rates: known }
+  batch = invoice.prepare(books, Request { period: wanted, client: chosen })
+  for day in batch.pending_days {
     io.print_error("timesheet: {day.title} is pending: {day.reason}")
   }
 
   Report {
-    text: invoice_layout.text(batch.invoices, wanted, agreed),
-    is_clear: batch.pending.is_empty(),
+    text: invoice_layout.text(batch.invoices, wanted, books.terms),
+    is_clear: batch.pending_days.is_empty(),
   }
 }
 

@@ -1,18 +1,18 @@
 // Finds the days that an invoice has to leave out, and decides which of them count for a period.
 import time { Date }
 import ./billing { DayBill }
+import ./books { Books, Request }
 import ./marks
 import ./period { Period }
 import ./rates { Rates }
 import ./review
-import ./terms { Terms }
 
 // A name with no terms may be any client's, misspelled, so its day is pending for everyone. So is a
 // day with a bad line, which may be a mistyped date. That day also stands for the later dates
 // before `until`, or for all of them if that's none.
 pub type Scope = only(clients: Set<Text>) | everyone | everyone_onward(until: Date?)
 
-pub data Pending { date: Date, scope: Scope, title: Text, reason: Text }
+pub data PendingDay { date: Date, scope: Scope, title: Text, reason: Text }
   where if scope is :everyone_onward(some(until)) { date < until }
 
 // These definitions say which days count, from the diary alone.
@@ -21,13 +21,13 @@ spec fn names(day: DayBill, client: Text) -> Bool {
   any entry in day.page.entries { marks.names_party(entry.mark, :client(client)) }
 }
 
-spec fn is_pending(day: DayBill, client: Text, terms: Map<Text, Terms>, rates: Rates) -> Bool {
+spec fn is_pending(books: Books, day: DayBill, client: Text) -> Bool {
   if day.status is :billed(_, charges) {
-    charges.has(client) and rates.in_force(client, day.page.date) is none
+    charges.has(client) and books.rates.in_force(client, day.page.date) is none
   } else {
     day.page.bad_lines.size > 0
       or names(day, client)
-      or any name: Text { names(day, name) and not terms.has(name) }
+      or any name: Text { names(day, name) and not books.terms.has(name) }
   }
 }
 
@@ -56,37 +56,31 @@ spec fn matters(date: Date, client: Text, rates: Rates, period: Period) -> Bool 
       and date.month == period.first.month)
 }
 
-pub spec fn counts(
-  days: [DayBill],
-  at: Int,
-  client: Text,
-  terms: Map<Text, Terms>,
-  rates: Rates,
-  period: Period,
-) -> Bool {
-  0 <= at < days.size and is_pending(days[at], client, terms, rates) and any date: Date {
-    stands_for(days, at, date) and matters(date, client, rates, period)
+spec fn counts(books: Books, at: Int, client: Text, period: Period) -> Bool {
+  0 <= at < books.days.size and is_pending(books, books.days[at], client) and any date: Date {
+    stands_for(books.days, at, date) and matters(date, client, books.rates, period)
   }
 }
 
-pub spec fn date_counts(
-  days: [DayBill],
-  date: Date,
-  client: Text,
-  terms: Map<Text, Terms>,
-  rates: Rates,
-  period: Period,
-) -> Bool {
-  any at, day in days {
-    day.page.date == date and counts(days, at, client, terms, rates, period)
+pub spec fn date_counts(books: Books, date: Date, client: Text, period: Period) -> Bool {
+  any at, day in books.days { day.page.date == date and counts(books, at, client, period) }
+}
+
+pub spec fn no_day_counts(books: Books, request: Request) -> Bool {
+  every client: Text {
+    every at in 0..books.days.size {
+      if request.covers(client) { not counts(books, at, client, request.period) }
+    }
   }
 }
 
-spec fn Pending.is_for(self, client: Text) -> Bool {
+// The rest finds those days, and is proved to agree.
+
+spec fn PendingDay.is_for(self, client: Text) -> Bool {
   if @scope is :only(clients) { clients.has(client) }
 }
 
-spec fn Pending.stands_for(self, date: Date) -> Bool {
+spec fn PendingDay.stands_for(self, date: Date) -> Bool {
   match @scope {
     :only(_) | :everyone => date == @date
     :everyone_onward(none) => @date <= date
@@ -94,7 +88,7 @@ spec fn Pending.stands_for(self, date: Date) -> Bool {
   }
 }
 
-fn Pending.stands_in(self, period: Period) -> Bool {
+fn PendingDay.stands_in(self, period: Period) -> Bool {
   claim result == any date: Date { @stands_for(date) and period.has(date) }
 
   match @scope {
@@ -105,7 +99,7 @@ fn Pending.stands_in(self, period: Period) -> Bool {
 }
 
 // Under a cap, an earlier day of the month could change the period's amounts once it's priced.
-pub fn Pending.counts_for(self, client: Text, rates: Rates, period: Period) -> Bool {
+fn PendingDay.counts_for(self, client: Text, rates: Rates, period: Period) -> Bool {
   claim result
     == (@is_for(client)
       and any date: Date { @stands_for(date) and matters(date, client, rates, period) })
@@ -114,7 +108,7 @@ pub fn Pending.counts_for(self, client: Text, rates: Rates, period: Period) -> B
   @stands_in(period) or (@stands_in(period.back_to_start_of_month()) and rates.has_cap(client))
 }
 
-pub fn Pending.counts_for_anyone(self, rates: Rates, period: Period) -> Bool {
+fn PendingDay.counts_for_anyone(self, rates: Rates, period: Period) -> Bool {
   claim result == any client: Text { @counts_for(client, rates, period) }
 
   match @scope {
@@ -124,27 +118,29 @@ pub fn Pending.counts_for_anyone(self, rates: Rates, period: Period) -> Bool {
   }
 }
 
-fn held(days: [DayBill], at: Int, terms: Map<Text, Terms>, reason: Text) -> Pending {
-  require 0 <= at < days.size and days[at].status is not :billed(_, _)
-  claim result.date == days[at].page.date
-  claim every date: Date { result.stands_for(date) == stands_for(days, at, date) }
-  claim every client: Text, rates: Rates {
-    result.is_for(client) == is_pending(days[at], client, terms, rates)
+fn held(books: Books, at: Int, reason: Text) -> PendingDay {
+  require 0 <= at < books.days.size and books.days[at].status is not :billed(_, _)
+  claim result.date == books.days[at].page.date
+  claim every date: Date { result.stands_for(date) == stands_for(books.days, at, date) }
+  claim every client: Text {
+    result.is_for(client) == is_pending(books, books.days[at], client)
   }
 
-  page = days[at].page
+  page = books.days[at].page
   scope: Scope = if page.bad_lines.is_empty() {
     named = page.entries.filter_map(entry => entry.mark.client())
-    if named.all(name => terms.has(name)) { :only(Set.of(named)) } else { :everyone }
+    if named.all(name => books.terms.has(name)) { :only(Set.of(named)) } else { :everyone }
   } else {
-    :everyone_onward(days[at + 1..].first_where(below => below.page.date > page.date)?.page.date)
+    :everyone_onward(
+      books.days[at + 1..].first_where(below => below.page.date > page.date)?.page.date
+    )
   }
 
-  Pending { date: page.date, scope, title: review.title(page), reason }
+  PendingDay { date: page.date, scope, title: review.title(page), reason }
 }
 
-fn unrated(day: DayBill, client: Text) -> Pending {
-  Pending {
+fn unrated(day: DayBill, client: Text) -> PendingDay {
+  PendingDay {
     date: day.page.date,
     scope: :only(Set.of([client])),
     title: review.title(day.page),
@@ -152,30 +148,30 @@ fn unrated(day: DayBill, client: Text) -> Pending {
   }
 }
 
-fn find_on(days: [DayBill], at: Int, terms: Map<Text, Terms>, rates: Rates) -> List<Pending> {
-  require 0 <= at < days.size
-  claim every found in result { found.date == days[at].page.date }
+fn find_on(books: Books, at: Int) -> List<PendingDay> {
+  require 0 <= at < books.days.size
+  claim every found in result { found.date == books.days[at].page.date }
   claim every found in result {
-    every date: Date { found.stands_for(date) == stands_for(days, at, date) }
+    every date: Date { found.stands_for(date) == stands_for(books.days, at, date) }
   }
 
   claim every client: Text {
-    is_pending(days[at], client, terms, rates) == any found in result { found.is_for(client) }
+    is_pending(books, books.days[at], client) == any found in result { found.is_for(client) }
   }
 
-  day = days[at]
+  day = books.days[at]
   match day.status {
-    :held(doubt) => [held(days, at, terms, review.reason(day.page, doubt))]
-    :no_terms(missing) => [held(days, at, terms, missing.reason())]
+    :held(doubt) => [held(books, at, review.reason(day.page, doubt))]
+    :no_terms(missing) => [held(books, at, missing.reason())]
     :billed(_, charges) => {
-      clients = charges.keys().filter(client => rates.in_force(client, day.page.date) is none)
+      clients = charges.keys().filter(client => books.rates.in_force(client, day.page.date) is none)
       clients.sorted().map(client => unrated(day, client))
     }
   }
 }
 
 pub spec fn lists(
-  found: [Pending],
+  found: [PendingDay],
   date: Date,
   client: Text,
   rates: Rates,
@@ -184,40 +180,40 @@ pub spec fn lists(
   any day in found { day.date == date and day.counts_for(client, rates, period) }
 }
 
-// `days` is in the diary's order, and the result is in order of date.
-pub fn find(days: [DayBill], terms: Map<Text, Terms>, rates: Rates) -> List<Pending> {
+// Returns every pending day of the diary, in order of date.
+fn find_all(books: Books) -> List<PendingDay> {
   claim every client: Text, period: Period {
-    every at in 0..days.size {
-      if counts(days, at, client, terms, rates, period) {
-        lists(result, days[at].page.date, client, rates, period)
+    every at in 0..books.days.size {
+      if counts(books, at, client, period) {
+        lists(result, books.days[at].page.date, client, books.rates, period)
       }
     }
   }
 
   claim every client: Text, period: Period {
     every day in result {
-      if day.counts_for(client, rates, period) {
-        any at in 0..days.size {
-          day.date == days[at].page.date and counts(days, at, client, terms, rates, period)
+      if day.counts_for(client, books.rates, period) {
+        any at in 0..books.days.size {
+          day.date == books.days[at].page.date and counts(books, at, client, period)
         }
       }
     }
   }
 
-  var found = List<Pending>()
-  for at in 0..days.size {
+  var found = List<PendingDay>()
+  for at in 0..books.days.size {
     invariant every client: Text, period: Period {
       every i in 0..at {
-        if counts(days, i, client, terms, rates, period) {
-          lists(found, days[i].page.date, client, rates, period)
+        if counts(books, i, client, period) {
+          lists(found, books.days[i].page.date, client, books.rates, period)
         }
       }
     }
 
-    here = find_on(days, at, terms, rates)
+    here = find_on(books, at)
     prove every client: Text, period: Period {
-      if counts(days, at, client, terms, rates, period) {
-        lists(here, days[at].page.date, client, rates, period)
+      if counts(books, at, client, period) {
+        lists(here, books.days[at].page.date, client, books.rates, period)
       }
     }
 
@@ -228,4 +224,34 @@ pub fn find(days: [DayBill], terms: Map<Text, Terms>, rates: Rates) -> List<Pend
   by_date = found.sorted_by(day => day.date)
   prove every day in unsorted { by_date.has(day) }
   by_date
+}
+
+// Returns the days that count for the chosen client, or else for anyone, in order of date.
+pub fn days_that_count(books: Books, request: Request) -> List<PendingDay> {
+  claim result.is_empty() == no_day_counts(books, request)
+  claim every client: Text, date: Date {
+    if request.covers(client) {
+      lists(result, date, client, books.rates, request.period)
+        == date_counts(books, date, client, request.period)
+    }
+  }
+
+  find_all(books).filter(day => match request.client {
+    some(client) => day.counts_for(client, books.rates, request.period)
+    none => day.counts_for_anyone(books.rates, request.period)
+  })
+}
+
+// A date that's written twice in the diary is listed once, since `found` is in order of date.
+pub fn dates_for(found: [PendingDay], client: Text, rates: Rates, period: Period) -> List<Date> {
+  claim every date: Date {
+    result.has(date) == lists(found, date, client, rates, period)
+  }
+
+  var dates = List<Date>()
+  for day in found {
+    if day.counts_for(client, rates, period) and dates.last() != day.date { dates.push(day.date) }
+  }
+
+  dates
 }

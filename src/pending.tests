@@ -11,12 +11,8 @@ fn counted(lines: Str, dates: Str, client: Text? = none) -> Text {
   rows = "a,2026-01-01,1,\ncapped,2026-01-01,1,\ncapped,2030-01-01,1,5"
   known = rates.parse("client,from,rate,cap\n{rows}", agreed)
   days = billing.bill(diary.parse(lines.replace(";", "\n")).pages, clock.any_hour, agreed)
-  wanted = period.parse(dates)
-  counting = find(days, agreed, known).filter(day => match client {
-    some(name) => day.counts_for(name, known, wanted)
-    none => day.counts_for_anyone(known, wanted)
-  })
-
+  books = Books { days, terms: agreed, rates: known }
+  counting = days_that_count(books, Request { period: period.parse(dates), client })
   counting.map(day => "{day.date}: {day.reason}").join("; ")
 }
 
