@@ -2,18 +2,20 @@
 import time { Date }
 import ./billing { DayBill }
 import ./books { Books, Request }
-import ./marks
+import ./marks { names_client }
 import ./pending { PendingDay }
 import ./period { Period }
 import ./pricing { PricedDay }
 import ./rates { Rates }
-import ./workdays { workday }
+import ./workdays { Workday, workday }
 
 // It's a draft if it has any pending date.
 pub data Invoice { client: Text, days: List<PricedDay>, pending_dates: List<Date> }
 
 // A pending day is here if it counts for the request, even if its client gets no invoice.
 pub data Batch { invoices: List<Invoice>, pending_days: List<PendingDay> }
+
+// These definitions say what belongs on an invoice.
 
 // The day is on the invoice, as `bill` has it for that client.
 spec fn Invoice.shows(self, day: DayBill) -> Bool {
@@ -32,14 +34,67 @@ spec fn is_due(day: DayBill, client: Text, rates: Rates, period: Period) -> Bool
     and rates.in_force(client, day.page.date) is not none
 }
 
-// For a held day, that's all that can be known.
+spec fn has_a_day_due(books: Books, client: Text, period: Period) -> Bool {
+  any day in books.days { is_due(day, client, books.rates, period) }
+}
+
+// It has each day that's due, and no time that isn't its client's or isn't in the period. Its
+// pending dates are those of the days that count for its client.
+spec fn Invoice.is_right(self, books: Books, period: Period) -> Bool {
+  (every day in books.days {
+    if is_due(day, @client, books.rates, period) { @shows(day) }
+  })
+    and @has_only_its_own(books.days, period)
+    and every date: Date {
+      @pending_dates.has(date) == pending.date_counts(books, date, @client, period)
+    }
+}
+
+// The client has time on the day, or could have once it's put right. A held day has no timeline, so
+// it could be the work of anyone whom it names, or of anyone at all if it has a bad line.
 spec fn may_have_time(day: DayBill, client: Text) -> Bool {
   if day.status is :billed(_, charges) {
     charges.has(client)
   } else {
-    day.page.bad_lines.size > 0
-      or any entry in day.page.entries { marks.names_party(entry.mark, :client(client)) }
+    day.page.bad_lines.size > 0 or names_client(day.page.entries, client)
   }
+}
+
+// `theirs` has all of the client's days, since those before the period can use up a cap.
+fn invoice_for(
+  books: Books,
+  client: Text,
+  theirs: [Workday],
+  pending_days: [PendingDay],
+  period: Period,
+) -> Invoice? {
+  proved require workdays.are_those_of(theirs, client, books.days)
+  proved require pending.has_all_for(pending_days, books, client, period)
+  claim (result is not none) == has_a_day_due(books, client, period)
+  claim if result is some(invoice) { invoice.client == client and invoice.is_right(books, period) }
+  claim if result is some(invoice) {
+    invoice.days
+      == pricing.price(client, theirs, books.rates).filter(day => period.has(day.work.date))
+  }
+
+  priced = pricing.price(client, theirs, books.rates)
+  prove every day in priced { theirs.has(day.work) }
+  prove every work in theirs {
+    if books.rates.in_force(client, work.date) is not none {
+      any day in priced { day.work == work }
+    }
+  }
+
+  days = priced.filter(day => period.has(day.work.date))
+  prove every day in books.days {
+    if is_due(day, client, books.rates, period) {
+      any it in days { workday(day, client) == it.work }
+    }
+  }
+
+  if days.is_empty() { return none }
+  pending_dates = pending.dates_for(pending_days, client, books.rates, period)
+  Invoice { client, days, pending_dates }
 }
 
 pub fn prepare(books: Books, request: Request) -> Batch {
@@ -52,110 +107,68 @@ pub fn prepare(books: Books, request: Request) -> Batch {
         .filter(day => request.period.has(day.work.date))
   }
 
-  // Each client with a priced day in the period gets it on an invoice, unless another was chosen.
+  // Each client with a priced day in the period gets an invoice, unless another was chosen.
   claim every client: Text {
-    every day in books.days {
-      if request.covers(client) and is_due(day, client, books.rates, request.period) {
-        any invoice in result.invoices { invoice.client == client and invoice.shows(day) }
-      }
+    if request.covers(client) and has_a_day_due(books, client, request.period) {
+      any invoice in result.invoices { invoice.client == client }
     }
   }
 
-  // Nobody is sent time that isn't theirs, or isn't in the period.
   claim every invoice in result.invoices {
-    request.covers(invoice.client) and invoice.has_only_its_own(books.days, request.period)
-  }
-
-  // An invoice's pending dates are those of the days that count for its client.
-  claim every invoice in result.invoices {
-    every date: Date {
-      invoice.pending_dates.has(date)
-        == pending.date_counts(books, date, invoice.client, request.period)
-    }
-  }
-
-  // The consultant never sends a final invoice that lacks a day of its period.
-  claim every invoice in result.invoices {
-    every day in books.days {
-      if invoice.pending_dates.is_empty()
-          and request.period.has(day.page.date)
-          and may_have_time(day, invoice.client) {
-        invoice.shows(day)
-      }
-    }
-  }
-
-  // Nor is one final while a held day of its period names someone with no terms, who could be its
-  // client, misspelled.
-  claim every invoice in result.invoices {
-    every day in books.days {
-      if invoice.pending_dates.is_empty()
-          and request.period.has(day.page.date)
-          and day.status is not :billed(_, _) {
-        every name: Text {
-          if may_have_time(day, name) { books.terms.has(name) }
-        }
-      }
-    }
+    request.covers(invoice.client) and invoice.is_right(books, request.period)
   }
 
   // The run is clear only if no day counts, even for a client who gets no invoice.
   claim result.pending_days.is_empty() == pending.no_day_counts(books, request)
 
-  counting = pending.days_that_count(books, request)
+  pending_days = pending.days_that_count(books, request)
   by_client = workdays.by_client(books.days)
   clients = by_client.keys().sorted()
   prove every client, _ in by_client { clients.has(client) }
   var invoices = List<Invoice>()
   for at, client in clients {
-    invariant every invoice in invoices { request.covers(invoice.client) }
-    invariant every invoice in invoices { invoice.has_only_its_own(books.days, request.period) }
     invariant every invoice in invoices {
-      every date: Date {
-        invoice.pending_dates.has(date)
-          == pending.lists(counting, date, invoice.client, books.rates, request.period)
+      request.covers(invoice.client) and invoice.is_right(books, request.period)
+    }
+
+    invariant every done in clients[..at] {
+      if request.covers(done) and has_a_day_due(books, done, request.period) {
+        any invoice in invoices { invoice.client == done }
       }
     }
 
-    invariant every i in 0..at {
-      every day in books.days {
-        if request.covers(clients[i]) and is_due(day, clients[i], books.rates, request.period) {
-          any invoice in invoices { invoice.client == clients[i] and invoice.shows(day) }
-        }
-      }
-    }
-
-    invariant every invoice in invoices {
-      every day in books.days {
-        if is_due(day, invoice.client, books.rates, request.period) { invoice.shows(day) }
-      }
-    }
-
-    if request.client is some(only) and client != only { continue }
-    all_priced = pricing.price(client, by_client[client], books.rates)
-    prove every day in all_priced { by_client[client].has(day.work) }
-    prove every work in by_client[client] {
-      if books.rates.in_force(client, work.date) is not none {
-        any day in all_priced { day.work == work }
-      }
-    }
-
-    priced = all_priced.filter(day => request.period.has(day.work.date))
-    prove every day in books.days {
-      if is_due(day, client, books.rates, request.period) {
-        any it in priced { workday(day, client) == it.work }
-      }
-    }
-
-    if priced.is_empty() { continue }
-    invoices.push(Invoice {
-      client,
-      days: priced,
-      pending_dates: pending.dates_for(counting, client, books.rates, request.period),
-    })
+    if request.client is some(chosen) and client != chosen { continue }
+    invoice =
+      invoice_for(books, client, by_client[client], pending_days, request.period) else continue
+    invoices.push(invoice)
   }
 
-  Batch { invoices, pending_days: counting }
+  Batch { invoices, pending_days }
+}
+
+// The consultant never sends a final invoice that lacks a day of its period.
+pub proof fn a_final_invoice_lacks_no_day(
+  books: Books,
+  request: Request,
+  invoice: Invoice,
+  day: DayBill,
+) {
+  require billing.has_no_billed_twins(books.days)
+  require prepare(books, request).invoices.has(invoice) and invoice.pending_dates.is_empty()
+  require books.days.has(day) and request.period.has(day.page.date)
+
+  claim if may_have_time(day, invoice.client) { invoice.shows(day) }
+
+  // A held day has no bad line, and names nobody without terms, who could be the client,
+  // misspelled.
+  claim if day.status is not :billed(_, _) {
+    day.page.bad_lines.is_empty() and every name: Text {
+      if names_client(day.page.entries, name) { books.terms.has(name) }
+    }
+  }
+
+  prove invoice.is_right(books, request.period)
+  prove not pending.date_counts(books, day.page.date, invoice.client, request.period)
 }
 
 // Cutting a period in two never changes the money, and nor does choosing a client.

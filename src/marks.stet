@@ -103,9 +103,13 @@ pub spec fn lead_to(entries: [Entry], minutes: [Minute], timeline: Timeline) -> 
     }
 }
 
-pub spec fn names_party(mark: Mark, party: Party) -> Bool {
+spec fn names_party(mark: Mark, party: Party) -> Bool {
   mark == :resume_named(party)
     or (mark is :start(task) | :interrupt(task) | :correct(_, task) and task.party == party)
+}
+
+pub spec fn names_client(entries: [Entry], client: Text) -> Bool {
+  any entry in entries { names_party(entry.mark, :client(client)) }
 }
 
 // The mark on this line names the party, and no mark above it does.

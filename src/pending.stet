@@ -2,7 +2,7 @@
 import time { Date }
 import ./billing { DayBill }
 import ./books { Books, Request }
-import ./marks
+import ./marks { names_client }
 import ./period { Period }
 import ./rates { Rates }
 import ./review
@@ -17,17 +17,13 @@ pub data PendingDay { date: Date, scope: Scope, title: Text, reason: Text }
 
 // These definitions say which days count, from the diary alone.
 
-spec fn names(day: DayBill, client: Text) -> Bool {
-  any entry in day.page.entries { marks.names_party(entry.mark, :client(client)) }
-}
-
 spec fn is_pending(books: Books, day: DayBill, client: Text) -> Bool {
   if day.status is :billed(_, charges) {
     charges.has(client) and books.rates.in_force(client, day.page.date) is none
   } else {
-    day.page.bad_lines.size > 0
-      or names(day, client)
-      or any name: Text { names(day, name) and not books.terms.has(name) }
+    day.page.bad_lines.size > 0 or names_client(day.page.entries, client) or any name: Text {
+      names_client(day.page.entries, name) and not books.terms.has(name)
+    }
   }
 }
 
@@ -170,13 +166,7 @@ fn find_on(books: Books, at: Int) -> List<PendingDay> {
   }
 }
 
-pub spec fn lists(
-  found: [PendingDay],
-  date: Date,
-  client: Text,
-  rates: Rates,
-  period: Period,
-) -> Bool {
+spec fn lists(found: [PendingDay], date: Date, client: Text, rates: Rates, period: Period) -> Bool {
   any day in found { day.date == date and day.counts_for(client, rates, period) }
 }
 
@@ -226,14 +216,18 @@ fn find_all(books: Books) -> List<PendingDay> {
   by_date
 }
 
+// For this client, `found` lists a date exactly if that date counts.
+pub spec fn has_all_for(found: [PendingDay], books: Books, client: Text, period: Period) -> Bool {
+  every date: Date {
+    lists(found, date, client, books.rates, period) == date_counts(books, date, client, period)
+  }
+}
+
 // Returns the days that count for the chosen client, or else for anyone, in order of date.
 pub fn days_that_count(books: Books, request: Request) -> List<PendingDay> {
   claim result.is_empty() == no_day_counts(books, request)
-  claim every client: Text, date: Date {
-    if request.covers(client) {
-      lists(result, date, client, books.rates, request.period)
-        == date_counts(books, date, client, request.period)
-    }
+  claim every client: Text {
+    if request.covers(client) { has_all_for(result, books, client, request.period) }
   }
 
   find_all(books).filter(day => match request.client {

@@ -18,22 +18,23 @@ pub spec fn is_in_order(days: [Workday]) -> Bool {
   }
 }
 
-// Each client who is charged for anything has just the days that they are charged for, each once,
-// in order of date.
+// They are just the days that the client is charged for, each once, in order of date.
+pub spec fn are_those_of(theirs: [Workday], client: Text, days: [DayBill]) -> Bool {
+  is_in_order(theirs)
+    and (every work in theirs {
+      any day in days { workday(day, client) == work }
+    })
+    and every day in days {
+      if workday(day, client) is some(work) { theirs.has(work) }
+    }
+}
+
 pub fn by_client(days: [DayBill]) -> Map<Text, List<Workday>> {
   proved require billing.has_no_billed_twins(days)
-  claim every _, theirs in result { theirs.size > 0 and is_in_order(theirs) }
-  claim every client, theirs in result {
-    every work in theirs {
-      any day in days { workday(day, client) == work }
-    }
-  }
-
+  claim every client, theirs in result { theirs.size > 0 and are_those_of(theirs, client, days) }
   claim every client: Text {
     every day in days {
-      if workday(day, client) is some(work) {
-        result.get(client) is some(theirs) and theirs.has(work)
-      }
+      if workday(day, client) is not none { result.has(client) }
     }
   }
 
