@@ -1,6 +1,8 @@
+import ./samples { one_day, terms_of }
+
 fn status_of(marks: Str) -> Status {
-  agreed = terms.parse("client,step,rounding,minimum\na,15,up,\nb,6,down,30\nidle,15,up,60")
-  bill(diary.parse("2027-01-04;{marks}".replace(";", "\n")).pages, clock.any_hour, agreed)[0].status
+  agreed = terms_of("a,15,up,; b,6,down,30; idle,15,up,60")
+  bill(diary.parse(one_day(marks)).pages, clock.any_hour, agreed)[0].status
 }
 
 fn charged(marks: Str) -> Text {

@@ -1,4 +1,5 @@
 import ./rates
+import ./samples { terms_of }
 import ./terms
 
 table File | header: Str                          | row: Str {
@@ -7,7 +8,7 @@ table File | header: Str                          | row: Str {
 }
 
 fn File.refusal(self, text: Str) -> Text {
-  agreed = terms.parse("{File.terms.header}\n{File.terms.row}")
+  agreed = terms_of("a,15,up,30")
   match self {
     :terms => {
       _ = terms.parse(text) catch e { return e.message }

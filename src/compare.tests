@@ -1,10 +1,11 @@
 import glue
 import ./clock { Hours, any_hour }
 import ./diary
+import ./samples { days_of, one_day }
 
 fn compared(marks: Str, hours: Hours = any_hour) -> Comparison {
-  text = "2027-01-04;{marks}".replace(";", "\n")
-  with_old_reader(text, days.read(diary.parse(text).pages, hours))
+  text = one_day(marks)
+  with_old_reader(text, days_of(text, hours))
 }
 
 fn differences(marks: Str, hours: Hours = any_hour) -> List<Text> {

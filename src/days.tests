@@ -1,12 +1,11 @@
 import ./drawn
 import ./review
+import ./samples { days_of, multiline, one_day }
 import ./slow_reader { Run, Spell }
 
-fn outcomes(text: Str) -> List<Outcome> {
-  read(diary.parse(text.replace(";", "\n")).pages, clock.any_hour).map(day => day.outcome)
-}
+fn outcomes(text: Str) -> List<Outcome> { days_of(multiline(text)).map(day => day.outcome) }
 
-fn outcome(marks: Str) -> Outcome { outcomes("2027-01-04;{marks}")[0] }
+fn outcome(marks: Str) -> Outcome { days_of(one_day(marks))[0].outcome }
 
 test "a day with one reading is settled" {
   expect outcome("9 + a; 12 > break; 1 <; 5 .") is :settled(day) and day.worked() == 420
@@ -71,7 +70,7 @@ fn runs(timeline: Timeline) -> List<Run> {
 test "each day of a drawn diary is settled or held as the slow reader has it" (seed: Int) {
   written = drawn.draw(seed)
   (first, last) = written.hours else (0, 1440)
-  days = read(diary.parse(written.text).pages, Hours { first, last })
+  days = days_of(written.text, Hours { first, last })
   expect days.size == written.days.size
   for at, day in days {
     worked = slow_reader.read(written, written.days[at]) catch held {
@@ -96,7 +95,7 @@ test "however a line ends, it's read as usual or a person is shown it" (seed: In
   lines = written.text.lines()
   if lines.is_empty() { return }
   number = Int(position) % lines.size + 1
-  usual = read(diary.parse(written.text).pages, clock.any_hour)
+  usual = days_of(written.text)
 
   for ending in ["\r", "\u{b}", "\u{c}", "\u{85}", "\u{2028}", "\u{2029}"] {
     text = lines[..number].join("\n") + ending + lines[number..].join("\n")

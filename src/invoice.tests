@@ -1,6 +1,7 @@
 // These tests run the real main on a simulated machine.
 import server/scenarios { CommandResult, run_command }
 import ./main
+import ./samples { multiline }
 
 const terms_file = "client,step,rounding,minimum\nacme,15,up,\nbolt,6,nearest,30\ncrane,15,down,\n"
 const with_weekend = "client,from,rate,cap,weekend"
@@ -13,9 +14,9 @@ fn run(
   header: Str = "client,from,rate,cap",
 ) -> CommandResult {
   files: List<(Str, Text)> = [
-    ("diary", days.join("; ").replace("; ", "\n")),
+    ("diary", multiline(days.join("; "))),
     ("terms", terms_file),
-    ("rates", "{header}\n{rows.replace("; ", "\n")}"),
+    ("rates", multiline("{header}; {rows}")),
   ]
 
   var result = CommandResult {}

@@ -1,6 +1,7 @@
 // These tests run the real main on a simulated machine.
 import server/scenarios { CommandResult, run_command, write_file }
 import ./old_diary { OldDay, OldDiary }
+import ./samples { multiline }
 
 const example_diary: Str = embed "../example/diary.txt"
 const example_terms: Str = embed "../example/terms.csv"
@@ -295,7 +296,7 @@ test "a day is held if it stops during an interruption, but not after a later st
     "2027-01-08; 9 + acme; 12 > break lunch; 5 .",
   ]
   with_tool(() => {
-    write_file("diary", days.join("; ").replace("; ", "\n"))
+    write_file("diary", multiline(days.join("; ")))
     result = run_command("bill diary terms")
     expect result.exit_code == 1
     expect result.stdout == """
@@ -405,7 +406,7 @@ test "corrections reach back over a break, over each other and from after the st
     "2027-01-04; 9 + acme plan; 10 > bolt call; 10:20 > crane; 10:40 < acme; 12 > break; 1 <; 1:10 ~ 40 bolt; 1:20 ~ 15 crane; 5 .; 6 ~ 20 bolt",
   ]
   with_tool(() => {
-    write_file("diary", days.join("; ").replace("; ", "\n"))
+    write_file("diary", multiline(days.join("; ")))
     result = run_command("bill diary terms")
     expect result.exit_code == 0 and result.stderr.is_empty()
     expect result.stdout == """
@@ -447,7 +448,7 @@ test "each held day is shown with its own reason, and an empty day is billed" wi
     "2027-01-11; 5p .",
   ]
   with_tool(() => {
-    write_file("diary", days.join("; ").replace("; ", "\n"))
+    write_file("diary", multiline(days.join("; ")))
     result = run_command("bill diary terms")
     expect result.exit_code == 1 and result.stderr.is_empty()
     expect result.stdout == """
@@ -484,7 +485,7 @@ test "the readers agree on an interruption that was corrected away, and on an af
     "2027-01-05; 1 + bolt call; 3 .",
   ]
   with_tool(() => {
-    write_file("diary", days.join("; ").replace("; ", "\n"))
+    write_file("diary", multiline(days.join("; ")))
     expect run_command("compare diary --hours 7-19")
       == CommandResult { stdout: "The readers agree on 2 of 2 days.\n" }
   })
@@ -498,7 +499,7 @@ test "rewrite writes a pause as a break, keeps both midnights, and ends lines in
     "2027-01-05; 0:00 + crane; 1:30a .; ",
   ]
   with_tool(() => {
-    write_file("diary", days.join("; ").replace("; ", "\r\n"))
+    write_file("diary", multiline(days.join("; ")).replace("\n", "\r\n"))
     result = run_command("rewrite diary --hours 7-19")
     expect result.exit_code == 0 and result.stderr.is_empty()
     expect result.stdout == """

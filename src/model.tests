@@ -5,6 +5,7 @@ import ./compare
 import ./days
 import ./diary
 import ./rewrite
+import ./samples { days_of, terms_of }
 import ./terms
 import ./timesheet
 
@@ -102,9 +103,7 @@ fn count_readings(times: [(Int, Bool)], not_before: Int) -> Int {
     .sum(minute => count_readings(times[1..], minute))
 }
 
-fn agreed() -> Map<Text, terms.Terms> {
-  terms.parse("client,step,rounding,minimum\nacme,15,up,\nbolt,6,nearest,30\ncrane,15,down,")
-}
+fn agreed() -> Map<Text, terms.Terms> { terms_of("acme,15,up,; bolt,6,nearest,30; crane,15,down,") }
 
 fn model_charge(who: Who, worked: Int) -> billing.Charge? {
   if worked == 0 { return none }
@@ -154,7 +153,7 @@ fn Truth.names_minute(self, line: Int, minute: Int) -> Bool {
 
 test "a settled day is rewritten, and the old reader agrees" (start: Start, steps: [Step]) {
   text = live(start, steps).lines.join("\n")
-  original = days.read(diary.parse(text).pages, any_hour)
+  original = days_of(text)
   if original[0].outcome is :held(_) { return }
 
   // The old reader guesses that a day starts after 7am.

@@ -2,15 +2,15 @@ import ./clock
 import ./diary
 import ./period
 import ./rates
-import ./terms
+import ./samples { multiline, terms_of }
 
 // Lists the pending days that count for the client, or else for anyone. Only `capped` has a cap,
 // which begins years later, and `unrated` has no rate.
 fn counted(lines: Str, dates: Str, client: Text? = none) -> Text {
-  agreed = terms.parse("client,step,rounding,minimum\na,1,up,\ncapped,1,up,\nunrated,15,down,")
+  agreed = terms_of("a,1,up,; capped,1,up,; unrated,15,down,")
   rows = "a,2026-01-01,1,\ncapped,2026-01-01,1,\ncapped,2030-01-01,1,5"
   known = rates.parse("client,from,rate,cap\n{rows}", agreed)
-  days = billing.bill(diary.parse(lines.replace(";", "\n")).pages, clock.any_hour, agreed)
+  days = billing.bill(diary.parse(multiline(lines)).pages, clock.any_hour, agreed)
   books = Books { days, terms: agreed, rates: known }
   counting = days_that_count(books, Request { period: period.parse(dates), client })
   counting.map(day => "{day.date}: {day.reason}").join("; ")

@@ -1,13 +1,12 @@
-import time { Date }
 import ./billing { Charge }
 import ./rates
-import ./terms
+import ./samples { date_of, terms_of }
 
 // Each day is its date and its billed minutes.
 fn amounts(rows: Str, days: [(Str, Int)], header: Str = "client,from,rate,cap") -> Text {
-  agreed = terms.parse("client,step,rounding,minimum\na,1,up,")
+  agreed = terms_of("a,1,up,")
   workdays = days.map(((date, billed)) => Workday {
-    date: Date.parse(date) else panic("that's a date"),
+    date: date_of(date),
     intervals: [],
     charge: Charge { worked: 1, billed },
   })
@@ -61,7 +60,7 @@ test "the premium is on the day's rounded amount, and not on its rate" {
 
 test "only Saturday and Sunday get a premium, in any century" {
   monday = each("0001-01-01", "1969-12-29", "2026-12-28", "2028-02-28", "9999-12-20")
-  first = Date.parse(monday) else panic("that's a date")
+  first = date_of(monday)
   week = first.through(first.plus_days(6) else panic("that's a date")).map(date => "{date}")
   expect with_premiums("a,0001-01-01,10,,25", week.map(date => (date[..], 60)))
     == "10.00 10.00 10.00 10.00 10.00 12.50 12.50"

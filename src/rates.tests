@@ -1,9 +1,9 @@
+import ./samples { date_of, terms_of }
+
 const header = "client,from,rate,cap\n"
 const weekend_header = "client,from,rate,cap,weekend\n"
 
-fn read(text: Str) -> Rates {
-  parse(text, terms.parse("client,step,rounding,minimum\na,15,up,\nb,6,down,"))
-}
+fn read(text: Str) -> Rates { parse(text, terms_of("a,15,up,; b,6,down,")) }
 
 fn refusal(text: Str) -> Text {
   _ = read(text) catch BadRates(e) { return e.message }
@@ -11,7 +11,7 @@ fn refusal(text: Str) -> Text {
 }
 
 fn Rates.on(self, client: Text, date: Str) -> Text {
-  rate = @in_force(client, Date.parse(date) else panic("that's a date")) else return "no rate"
+  rate = @in_force(client, date_of(date)) else return "no rate"
   if rate.cap is some(cap) { "{rate.hourly} up to {cap}" } else { "{rate.hourly}" }
 }
 

@@ -1,6 +1,6 @@
-fn day_of(marks: Str) -> days.Day {
-  days.read(diary.parse("2027-01-04\n{marks}").pages, clock.any_hour)[0]
-}
+import ./samples { days_of, one_day }
+
+fn day_of(marks: Str) -> days.Day { days_of(one_day(marks))[0] }
 
 fn explained(marks: Str) -> List<Text> {
   day = day_of(marks)

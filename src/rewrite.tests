@@ -1,10 +1,11 @@
 import ./clock { any_hour }
 import ./compare
 import ./drawn
+import ./samples { days_of, multiline }
 
 // Lines are separated by semicolons.
 fn rewritten(text: Str, hours: Hours = any_hour) -> Text {
-  parsed = diary.parse(text.replace(";", "\n"))
+  parsed = diary.parse(multiline(text))
   through_old_writer(parsed.preamble, days.read(parsed.pages, hours), hours).replace("\n", ";")
 }
 
@@ -60,7 +61,7 @@ test "the old reader agrees on each day that was rewritten, whatever else the di
   original = days.read(parsed.pages, any_hour)
 
   text = through_old_writer(parsed.preamble, original, any_hour)
-  comparison = compare.with_old_reader(text, days.read(diary.parse(text).pages, any_hour))
+  comparison = compare.with_old_reader(text, days_of(text))
   settled = original.count(day => day.outcome is :settled(_))
   expect comparison.text.contains("The readers agree on {settled} of {original.size} ")
 }

@@ -1,9 +1,10 @@
 import ./clock
 import ./diary
+import ./samples { one_day }
 
 // Follows marks that are separated by semicolons, taking each time as the morning's.
 fn followed(marks: Str) -> Text {
-  entries = diary.parse("2027-01-04\n" + marks.replace(";", "\n")).pages[0].entries
+  entries = diary.parse(one_day(marks)).pages[0].entries
   minutes = entries.map(entry => entry.time.meanings(clock.any_hour)[0])
   timeline = follow(entries, minutes) catch e { return "line {e.line}: {e.mistake.name}" }
   timeline.intervals

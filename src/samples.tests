@@ -1,0 +1,22 @@
+// Makes the small diaries, terms and dates that tests begin with.
+import time { Date }
+import ./clock { Hours, any_hour }
+import ./days { Day }
+import ./diary
+import ./terms { Terms }
+
+// A semicolon ends a line, and takes one space after it along.
+pub fn multiline(text: Str) -> Text { text.replace("; ", "\n").replace(";", "\n") }
+
+// The date is on line 1, so the marks begin on line 2.
+pub fn one_day(marks: Str) -> Text { multiline("2027-01-04; {marks}") }
+
+pub fn days_of(text: Str, hours: Hours = any_hour) -> List<Day> {
+  days.read(diary.parse(text).pages, hours)
+}
+
+pub fn terms_of(rows: Str) -> Map<Text, Terms> {
+  terms.parse(multiline("client,step,rounding,minimum; {rows}"))
+}
+
+pub fn date_of(text: Str) -> Date { Date.parse(text) else panic("that's a date") }
