@@ -1,34 +1,18 @@
-// These tests run the real main on a simulated machine.
-import server/scenarios { CommandResult, run_command }
-import ./main
+import server/scenarios { CommandResult }
+import ./program { refusal }
 import ./samples { multiline }
 
-const terms_file = "client,step,rounding,minimum\nacme,15,up,\nbolt,6,nearest,30\ncrane,15,down,\n"
 const with_weekend = "client,from,rate,cap,weekend"
 
-// In `days` and `rows`, a semicolon ends a line.
-fn run(
+// The terms are the example's, and `rows` are the rates.
+fn run_invoice(
   arguments: Str,
   days: [Str],
   rows: Str,
   header: Str = "client,from,rate,cap",
 ) -> CommandResult {
-  files: List<(Str, Text)> = [
-    ("diary", multiline(days.join("; "))),
-    ("terms", terms_file),
-    ("rates", multiline("{header}; {rows}")),
-  ]
-
-  var result = CommandResult {}
-  scenarios.run(main.main, autostart: false, files: files.map(x => (x.0, x.1.bytes)), () => {
-    result = run_command("invoice diary terms rates {arguments}")
-  })
-
-  result
-}
-
-fn refusal(message: Str) -> CommandResult {
-  CommandResult { exit_code: 2, stderr: "timesheet: {message}\n" }
+  diary = multiline(days.join("; "))
+  program.run("invoice diary terms rates {arguments}", diary, rates: multiline("{header}; {rows}"))
 }
 
 test "each client with a priced day gets an invoice, at each day's rate, and its timesheet"
@@ -40,7 +24,7 @@ test "each client with a priced day gets an invoice, at each day's rate, and its
     "2027-02-01; 9 + acme; 5 .",
   ]
   rows = "acme,2027-01-18,162.5,; bolt,2026-01-01,200,; acme,2026-01-01,150,; crane,2026-01-01,90,"
-  result = run("2027-01", days, rows)
+  result = run_invoice("2027-01", days, rows)
   expect result.exit_code == 0 and result.stderr.is_empty()
   expect result.stdout == """
     Invoice for acme, 2027-01-01 to 2027-01-31
@@ -89,7 +73,7 @@ test "each day is rounded to the cent, and the total is their sum" with scenario
     "2027-01-07; 9 + acme; 10 .",
   ]
   rows = "acme,2027-01-01,100.10,"
-  result = run("2027-01-04..2027-01-06 --client acme --hours 7-19", days, rows)
+  result = run_invoice("2027-01-04..2027-01-06 --client acme --hours 7-19", days, rows)
   expect result.exit_code == 0 and result.stderr.is_empty()
   expect result.stdout == """
     Invoice for acme, 2027-01-04 to 2027-01-06
@@ -119,7 +103,7 @@ test "days before the period use up the cap, in order of date" with scenarios {
     "2027-02-01; 9a + acme; 11a .",
   ]
   rows = "acme,2027-01-01,100,1000"
-  result = run("2027-01-16..2027-02-15", days, rows)
+  result = run_invoice("2027-01-16..2027-02-15", days, rows)
   expect result.exit_code == 0 and result.stderr.is_empty()
   expect result.stdout == """
     Invoice for acme, 2027-01-16 to 2027-02-15
@@ -144,7 +128,7 @@ test "days before the period use up the cap, in order of date" with scenarios {
 test "a cap may begin or change in the month" with scenarios {
   days = ["2027-01-04; 9 + acme; 5 .", "2027-01-11; 9a + acme; 10a .", "2027-01-18; 9 + acme; 5 ."]
   rows = "acme,2027-01-01,100,; acme,2027-01-10,100,500; acme,2027-01-15,120,1250.50"
-  result = run("2027-01", days, rows)
+  result = run_invoice("2027-01", days, rows)
   expect result.exit_code == 0 and result.stderr.is_empty()
   expect result.stdout == """
     Invoice for acme, 2027-01-01 to 2027-01-31
@@ -174,7 +158,7 @@ test "a pending day makes a draft for just the clients it counts for" with scena
     "2027-01-20; 9a + acme ask bolt",
   ]
   rows = "acme,2027-01-01,100,5000; bolt,2027-01-01,200,; crane,2027-01-19,90,"
-  result = run("2027-01-16..2027-01-31", days, rows)
+  result = run_invoice("2027-01-16..2027-01-31", days, rows)
   expect result.exit_code == 1
   expect result.stderr == """
     timesheet: 2027-01-05 (line 1) is pending: it has more than one reading, so add am or pm
@@ -222,7 +206,7 @@ test "a pending day makes a draft for just the clients it counts for" with scena
 test "a mistyped date makes a draft for a client whom its day doesn't name" with scenarios {
   days = ["2027-01-29; 9 + acme; 5 .", "2027-2-1; 9 + bolt; 5 .", "2027-02-02; 9 + bolt; 5 ."]
   rows = "bolt,2027-01-01,200,"
-  result = run("2027-02 --client bolt", days, rows)
+  result = run_invoice("2027-02 --client bolt", days, rows)
   expect result.exit_code == 1
   expect result.stderr == """
     timesheet: 2027-01-29 (line 1) is pending: not every line is shorthand
@@ -248,13 +232,13 @@ test "a client with nothing in the period gets no invoice, whatever is pending f
     with scenarios {
   days = ["2027-01-04; 9 + acme; 11 .", "2027-01-05; 9 + crane; 5 ."]
   rows = "acme,2027-01-01,100,"
-  expect run("2027-01 --client bolt", days, rows) == CommandResult {}
+  expect run_invoice("2027-01 --client bolt", days, rows) == CommandResult {}
 }
 
 test "a rate for a client with no terms stops the run" with scenarios {
   days = ["2027-01-04; 9 + acme; 5 ."]
   rows = "acme,2026-01-01,100,; acem,2027-01-01,120,"
-  expect run("2027-01", days, rows) == refusal("rates: \"acem\" has no terms")
+  expect run_invoice("2027-01", days, rows) == refusal("rates: \"acem\" has no terms")
 }
 
 test "a date that's pending twice is listed once, and a client with no invoice is still named"
@@ -264,7 +248,7 @@ test "a date that's pending twice is listed once, and a client with no invoice i
     "2027-01-04; 9 + acme; 1 + bolt; 5 .",
     "2027-01-05; 9 + acme",
   ]
-  result = run("2027-01", days, "acme,2027-01-01,100,")
+  result = run_invoice("2027-01", days, "acme,2027-01-01,100,")
   expect result.exit_code == 1
   expect result.stdout.contains("\nPending: 2027-01-05\n") and not result.stdout.contains("bolt")
   expect result.stderr == """
@@ -278,15 +262,16 @@ test "a date that's pending twice is listed once, and a client with no invoice i
 test "a period, a client or rates that can't be used stop the run" with scenarios {
   days = ["2027-01-04; 9 + acme; 5 ."]
   rows = "acme,2027-01-01,100,"
-  expect run("2027-1", days, rows) == refusal(
+  expect run_invoice("2027-1", days, rows) == refusal(
     "the period \"2027-1\" isn't a month such as 2027-01, or a range such as 2027-01-04..2027-01-15"
   )
-  expect run("2027-01-05..2027-01-04", days, rows)
+  expect run_invoice("2027-01-05..2027-01-04", days, rows)
     == refusal("the period \"2027-01-05..2027-01-04\" ends before it begins")
-  expect run("2027-01 --client zed", days, rows) == refusal("--client: \"zed\" has no terms")
-  expect run("2027-01 --client bolt", days, "{rows}; {rows}")
+  expect run_invoice("2027-01 --client zed", days, rows)
+    == refusal("--client: \"zed\" has no terms")
+  expect run_invoice("2027-01 --client bolt", days, "{rows}; {rows}")
     == refusal("rates: acme has two rates from 2027-01-01")
-  expect run("2027-01", days, "acme,4 Jan,100,")
+  expect run_invoice("2027-01", days, "acme,4 Jan,100,")
     == refusal("rates: from: must be a date such as 2027-01-04, on line 2")
 }
 
@@ -298,7 +283,7 @@ test "a weekend day's amount and the total include its premium" with scenarios {
     "2027-01-11; 9a + acme audit; 11a .",
   ]
   rows = "acme,2026-01-01,150,,50"
-  result = run("2027-01", days, rows, with_weekend)
+  result = run_invoice("2027-01", days, rows, with_weekend)
   expect result.exit_code == 0 and result.stderr.is_empty()
   expect result.stdout == """
     Invoice for acme, 2027-01-01 to 2027-01-31
@@ -326,7 +311,7 @@ test "a weekend day's amount and the total include its premium" with scenarios {
 test "each day's premium is rounded to the cent" with scenarios {
   days = ["2027-01-09; 9a + acme; 9:10a .", "2027-01-10; 9a + acme; 9:15a ."]
   rows = "acme,2027-01-01,100.10,,50"
-  result = run("2027-01-09..2027-01-10", days, rows, with_weekend)
+  result = run_invoice("2027-01-09..2027-01-10", days, rows, with_weekend)
   expect result.exit_code == 0 and result.stderr.is_empty()
   expect result.stdout == """
     Invoice for acme, 2027-01-09 to 2027-01-10
@@ -352,7 +337,7 @@ test "a percentage is in force from its row's date until that client's next row"
     "2027-01-16; 9a + acme; 10a .",
   ]
   rows = "acme,2027-01-16,120,,0; acme,2027-01-01,100,,; acme,2027-01-10,100,,25"
-  result = run("2027-01", days, rows, with_weekend)
+  result = run_invoice("2027-01", days, rows, with_weekend)
   expect result.exit_code == 0 and result.stderr.is_empty()
   expect result.stdout == """
     Invoice for acme, 2027-01-01 to 2027-01-31
@@ -377,7 +362,7 @@ test "a percentage is in force from its row's date until that client's next row"
 test "each client has their own percentage, which is shown even at 0.00" with scenarios {
   days = ["2028-03-04; 9a + acme; 10a > bolt call; 10:05a <; 11a ~ 10 crane; 11a ."]
   rows = ",acme,2027-01-01,150,; 200,bolt,2027-01-01,200,; 100,crane,2027-01-01,90,"
-  result = run("2028-03", days, rows, "weekend,client,from,rate,cap")
+  result = run_invoice("2028-03", days, rows, "weekend,client,from,rate,cap")
   expect result.exit_code == 0 and result.stderr.is_empty()
   expect result.stdout == """
     Invoice for acme, 2028-03-01 to 2028-03-31
@@ -417,7 +402,7 @@ test "each client has their own percentage, which is shown even at 0.00" with sc
 test "rates with no weekend column charge no premium" with scenarios {
   days = ["2027-01-09; 9 + acme; 5 ."]
   rows = "acme,2027-01-01,100,"
-  result = run("2027-01", days, rows)
+  result = run_invoice("2027-01", days, rows)
   expect result.exit_code == 0 and result.stderr.is_empty()
   expect result.stdout == """
     Invoice for acme, 2027-01-01 to 2027-01-31
@@ -436,14 +421,14 @@ test "rates with no weekend column charge no premium" with scenarios {
 test "a weekend value that isn't in digits alone stops the run" with scenarios {
   days = ["2027-01-08; 9 + acme; 5 ."]
   rows = "acme,2027-01-01,100,,50%"
-  expect run("2027-01", days, rows, with_weekend)
+  expect run_invoice("2027-01", days, rows, with_weekend)
     == refusal("rates: weekend: must be a percentage from 0 to 200, in digits alone, on line 2")
 }
 
 test "a weekend value over 200 stops the run, even for another client" with scenarios {
   days = ["2027-01-09; 9 + acme; 5 ."]
   rows = "acme,2027-01-01,100,,50; bolt,2027-01-01,200,,201"
-  expect run("2027-01 --client acme", days, rows, with_weekend)
+  expect run_invoice("2027-01 --client acme", days, rows, with_weekend)
     == refusal("rates: weekend: must be a percentage from 0 to 200, in digits alone, on line 3")
 }
 
@@ -456,7 +441,7 @@ test "a bad line stands for the dates before the next later one, past an earlier
     "2027-02-06; 9a + bolt; 11a .",
   ]
   rows = "acme,2027-01-01,100,,; bolt,2027-01-01,200,,10"
-  result = run("2027-02 --client bolt", days, rows, with_weekend)
+  result = run_invoice("2027-02 --client bolt", days, rows, with_weekend)
   expect result.exit_code == 1
   expect result.stderr == "timesheet: 2027-01-29 (line 1) is pending: not every line is shorthand\n"
   expect result.stdout == """
@@ -482,7 +467,7 @@ test "a weekend row that the cap reduced says so, and still ends with its percen
     "2027-01-10; 9a + acme; 10a .",
     "2027-01-11; 9a + acme; 10a .",
   ]
-  result = run("2027-01", days, "acme,2027-01-01,100,1000,50", with_weekend)
+  result = run_invoice("2027-01", days, "acme,2027-01-01,100,1000,50", with_weekend)
   expect result.exit_code == 0 and result.stderr.is_empty()
   expect result.stdout.cut_text("\n\n").0 == """
     Invoice for acme, 2027-01-01 to 2027-01-31
@@ -502,7 +487,7 @@ test "a misspelled name makes a draft for the client who was meant" with scenari
     "2027-01-06; 9 + bolt ask zed; 12 > break",
     "2027-02-01; 9 + zed; 5 .",
   ]
-  result = run("2027-01 --client acme", days, "acme,2026-01-01,100,; bolt,2026-01-01,200,")
+  result = run_invoice("2027-01 --client acme", days, "acme,2026-01-01,100,; bolt,2026-01-01,200,")
   expect result.exit_code == 1
   expect result.stderr == "timesheet: 2027-01-05 (line 4) is pending: line 5: Acme has no terms\n"
   expect result.stdout == """
@@ -527,7 +512,8 @@ test "a name with no terms makes a draft for every client for whom its day count
     "2027-01-19; 9 + acme; 2 ~ 20 min bolt; 5 .",
     "2027-01-20; 9 + blot; 11 .",
   ]
-  result = run("2027-01-16..2027-01-31", days, "acme,2026-01-01,100,5000; bolt,2026-01-01,200,")
+  result =
+    run_invoice("2027-01-16..2027-01-31", days, "acme,2026-01-01,100,5000; bolt,2026-01-01,200,")
   expect result.exit_code == 1
   expect result.stderr == """
     timesheet: 2027-01-05 (line 1) is pending: line 2: zed has no terms
@@ -567,7 +553,7 @@ test "a comment after a mark isn't on the invoice, and doesn't hold its day" wit
     "2027-01-04; 9 + acme # slow payer; 10 > bolt bug #42 in C# #again! #7",
     "11 < acme # back to it; 2 ~ 30 bolt #my fault; 5 . # done",
   ]
-  result = run("2027-01", days, "acme,2026-01-01,100,; bolt,2026-01-01,200,")
+  result = run_invoice("2027-01", days, "acme,2026-01-01,100,; bolt,2026-01-01,200,")
   expect result.exit_code == 0 and result.stderr.is_empty()
   expect result.stdout == """
     Invoice for acme, 2027-01-01 to 2027-01-31
@@ -598,15 +584,16 @@ test "a comment after a mark isn't on the invoice, and doesn't hold its day" wit
 
 test "a column that's headed Weekend stops the run" with scenarios {
   days = ["2027-01-09; 9 + acme; 5 ."]
-  expect run("2027-01", days, "acme,2027-01-01,100,,50", "client,from,rate,cap,Weekend") == refusal(
-    "rates: the heading \"Weekend\" must be exactly weekend, or not have that word in it"
-  )
+  expect run_invoice("2027-01", days, "acme,2027-01-01,100,,50", "client,from,rate,cap,Weekend")
+    == refusal(
+      "rates: the heading \"Weekend\" must be exactly weekend, or not have that word in it"
+    )
 }
 
 test "ditto marks in the rates stop the run" with scenarios {
   days = ["2027-01-04; 9 + acme; 5 ."]
   rows = `acme,2026-01-01,100,,"; acme,2027-01-01,150,,"`
-  expect run("2027-01", days, rows, "client,from,rate,cap,note")
+  expect run_invoice("2027-01", days, rows, "client,from,rate,cap,note")
     == refusal(`rates: a cell in the column "note" has a line break in it, on line 2`)
 }
 
@@ -618,7 +605,7 @@ test "a premium before the period uses up the cap, in rates with padding and a n
     "2027-01-11; 9a + acme; 10a .",
   ]
   rows = `acme,2027-01-01,100,1000,050,"agreed, by phone"`
-  result = run("2027-01-04..2027-01-11", days, rows, "client,from,rate,cap, weekend ,note")
+  result = run_invoice("2027-01-04..2027-01-11", days, rows, "client,from,rate,cap, weekend ,note")
   expect result.exit_code == 0 and result.stderr.is_empty()
   expect result.stdout == """
     Invoice for acme, 2027-01-04 to 2027-01-11
@@ -639,9 +626,9 @@ test "a premium before the period uses up the cap, in rates with padding and a n
 
 test "an exponent or a timestamp in the rates stops the run" with scenarios {
   days = ["2027-01-04; 9 + acme; 5 ."]
-  expect run("2027-01", days, "acme,2027-01-01,1e3,") == refusal(
+  expect run_invoice("2027-01", days, "acme,2027-01-01,1e3,") == refusal(
     "rates: rate: must be a plain number from 0 to 10000000, with two decimals at most, on line 2"
   )
-  expect run("2027-01", days, "acme,2027-01-01T00:00:00Z,100,")
+  expect run_invoice("2027-01", days, "acme,2027-01-01T00:00:00Z,100,")
     == refusal("rates: from: must be a date such as 2027-01-04, on line 2")
 }

@@ -1,18 +1,10 @@
 // Runs each command on drawn diaries, and compares all that it prints, and its exit code, with what
 // the slow reader leads us to expect. The widths of columns are left to the example in main.tests.
-import server/scenarios { CommandResult, run_command, write_file }
+import server/scenarios { CommandResult }
 import ./drawn { Day, Deal, Drawn, hours_and_minutes, on_24_hour_clock }
-import ./main
 import ./old_diary { OldDiary }
+import ./program
 import ./slow_reader { Held, Run, Worked }
-
-pub fn with_files(diary: Drawn, scene: fn()) {
-  scenarios.run(main.main, autostart: false, () => {
-    write_file("diary", diary.text)
-    write_file("terms", diary.terms_file())
-    scene()
-  })
-}
 
 fn unpadded(text: Str) -> List<Text> { text.lines().map(line => line.words().list().join(" ")) }
 
@@ -134,9 +126,8 @@ pub fn expect_tables(actual: CommandResult, expected: CommandResult) {
 test "bill prints each client's rows and totals, the balances and the held days" (seed: Int)
     with scenarios {
   diary = drawn.draw(seed)
-  with_files(diary, () => {
-    expect_tables(run_command("bill diary terms {diary.hours_option()}"), expected_bill(diary))
-  })
+  result = program.run("bill diary terms {diary.hours_option()}", diary.text, diary.terms_file())
+  expect_tables(result, expected_bill(diary))
 }
 
 fn joined(day: Worked) -> List<Run> { day.runs((a, b) => a.job == b.job) }
@@ -179,11 +170,8 @@ fn expected_comparison(diary: Drawn) -> CommandResult {
 
 test "compare lists just the intervals that one reader lacks" (seed: Int) with scenarios {
   diary = drawn.draw(seed)
-  expected = expected_comparison(diary)
-  with_files(
-    diary,
-    () => expect_tables(run_command("compare diary {diary.hours_option()}"), expected),
-  )
+  result = program.run("compare diary {diary.hours_option()}", diary.text)
+  expect_tables(result, expected_comparison(diary))
 }
 
 fn exact_time(minute: Int) -> Text {
@@ -231,10 +219,8 @@ fn expected_rewrite(diary: Drawn) -> CommandResult {
 test "rewrite keeps each minute's owner, and doing it again changes nothing" (seed: Int)
     with scenarios {
   diary = drawn.draw(seed)
-  with_files(diary, () => {
-    result = run_command("rewrite diary {diary.hours_option()}")
-    expect result == expected_rewrite(diary)
-    write_file("rewritten", result.stdout)
-    expect run_command("rewrite rewritten {diary.hours_option()}").stdout == result.stdout
-  })
+  arguments = "rewrite diary {diary.hours_option()}"
+  result = program.run(arguments, diary.text)
+  expect result == expected_rewrite(diary)
+  expect program.run(arguments, result.stdout).stdout == result.stdout
 }

@@ -2,9 +2,10 @@
 // cents, tries the period's dates one by one, and calls none of the program's code.
 import random { Rng }
 import time { Date }
-import server/scenarios { CommandResult, run_command, write_file }
+import server/scenarios { CommandResult }
 import ./drawn { Day, Deal, Drawn, hours_and_minutes }
 import ./printed
+import ./program
 import ./slow_reader { Worked }
 
 data Rate { client: Text, from: Text, hourly: Int, cap: Int?, weekend: Int? }
@@ -55,7 +56,7 @@ fn draw_request(edit rng: Rng, books: Books) -> Request {
 
 fn money(cents: Int) -> Text { "{cents / 100}.{cents / 10 % 10}{cents % 10}" }
 
-fn with_books(books: Books, scene: fn()) {
+fn rates_file(books: Books) -> Text {
   var text: Text = if books.has_weekend_column {
     "client,from,rate,cap,weekend\n"
   } else {
@@ -69,15 +70,13 @@ fn with_books(books: Books, scene: fn()) {
     text.add(if books.has_weekend_column { ",{weekend}\n" } else { "\n" })
   }
 
-  printed.with_files(books.diary, () => {
-    write_file("rates", text)
-    scene()
-  })
+  text
 }
 
 fn Books.invoice(self, request: Request) -> CommandResult {
   options = (request.client.map(name => "--client {name} ") else "") + @diary.hours_option()
-  run_command("invoice diary terms rates {request.first}..{request.last} {options}")
+  arguments = "invoice diary terms rates {request.first}..{request.last} {options}"
+  program.run(arguments, @diary.text, @diary.terms_file(), rates_file(self))
 }
 
 fn Books.rate(self, client: Str, date: Str) -> Rate? {
@@ -205,7 +204,7 @@ test "invoice prints each client's invoice and timesheet, and names the pending 
   var rng = random.new(seed)
   books = draw_books(edit rng)
   request = draw_request(edit rng, books)
-  with_books(books, () => printed.expect_tables(books.invoice(request), books.expected(request)))
+  printed.expect_tables(books.invoice(request), books.expected(request))
 }
 
 // Returns each row of the invoices' tables, after its client's name.
@@ -230,20 +229,12 @@ test "cutting a period in two, or choosing a client, changes no day's row" (seed
   cut = rng.between(1, dates.size - 1)
   whole = Request { first: dates[0], last: dates[dates.size - 1] }
   client = pick(edit rng, books.diary.deals).client
-  with_books(books, () => {
-    rows = priced_rows(books.invoice(whole))
-    before = priced_rows(books.invoice(Request { ..whole, last: dates[cut - 1] }))
-    after = priced_rows(books.invoice(Request { ..whole, first: dates[cut] }))
-    expect (before + after).sorted() == rows.sorted()
-    expect priced_rows(books.invoice(Request { ..whole, first: dates[cut], client }))
-      == after.filter(row => row.starts_with("{client} "))
-  })
-}
-
-fn Books.run_alone(self, request: Request) -> CommandResult {
-  var result = CommandResult {}
-  with_books(self, () => { result = @invoice(request) })
-  result
+  rows = priced_rows(books.invoice(whole))
+  before = priced_rows(books.invoice(Request { ..whole, last: dates[cut - 1] }))
+  after = priced_rows(books.invoice(Request { ..whole, first: dates[cut] }))
+  expect (before + after).sorted() == rows.sorted()
+  expect priced_rows(books.invoice(Request { ..whole, first: dates[cut], client }))
+    == after.filter(row => row.starts_with("{client} "))
 }
 
 test "a weekend column with only 0 or nothing in it changes no byte of any invoice" (seed: Int)
@@ -252,8 +243,8 @@ test "a weekend column with only 0 or nothing in it changes no byte of any invoi
   books = Books { ..draw_books(edit rng), has_weekend_column: false }
   request = draw_request(edit rng, books)
   rates = books.rates.map(rate => Rate { ..rate, weekend: if rng.chance(0.5) { 0 } else { none } })
-  expect Books { ..books, rates, has_weekend_column: true }.run_alone(request)
-    == books.run_alone(request)
+  expect Books { ..books, rates, has_weekend_column: true }.invoice(request)
+    == books.invoice(request)
 }
 
 // Without this, a change to the drawing could leave the other tests with little to check.
