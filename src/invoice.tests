@@ -1,5 +1,5 @@
 import server/scenarios { CommandResult }
-import ./program { refusal }
+import ./commands/program { refusal }
 import ./samples { multiline }
 
 const with_weekend = "client,from,rate,cap,weekend"

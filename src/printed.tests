@@ -3,7 +3,7 @@
 import server/scenarios { CommandResult }
 import ./drawn { Day, Deal, Drawn, hours_and_minutes, on_24_hour_clock }
 import ./old_diary { OldDiary }
-import ./program
+import ./commands/program
 import ./slow_reader { Held, Run, Worked }
 
 fn unpadded(text: Str) -> List<Text> { text.lines().map(line => line.words().list().join(" ")) }

@@ -20,3 +20,7 @@ pub fn terms_of(rows: Str) -> Map<Text, Terms> {
 }
 
 pub fn date_of(text: Str) -> Date { Date.parse(text) else panic("that's a date") }
+
+// Its 10:15 is a little out of order, so it's held for the reason below.
+pub const slipped_day = "2027-01-04\n9 + acme\n10:30 > bolt\n10:15 <\n11 .\n"
+pub const over_ten_hours = "over 10 hours after the time before, so check both and add am or pm"

@@ -5,7 +5,7 @@ import time { Date }
 import server/scenarios { CommandResult }
 import ./drawn { Day, Deal, Drawn, hours_and_minutes }
 import ./printed
-import ./program
+import ./commands/program
 import ./slow_reader { Worked }
 
 data Rate { client: Text, from: Text, hourly: Int, cap: Int?, weekend: Int? }

@@ -1,9 +1,9 @@
 // Runs the real main on a simulated machine, for every test of a whole command.
 import server/scenarios { CommandResult, run_command }
-import ./main
+import ../main
 
-pub const example_diary: Str = embed "../example/diary.txt"
-pub const example_terms: Str = embed "../example/terms.csv"
+pub const example_diary: Str = embed "../../example/diary.txt"
+pub const example_terms: Str = embed "../../example/terms.csv"
 
 // The machine has three files, which are named diary, terms and rates.
 pub fn run(
