@@ -7,6 +7,7 @@ import ./billing
 import ./books { Books, Request }
 import ./clock { Hours }
 import ./compare
+import ./csv_files { BadFile }
 import ./days
 import ./diary { Diary }
 import ./invoice
@@ -62,13 +63,13 @@ fn parse_diary(file: cli.File, text: Str) -> Diary {
 }
 
 fn read_terms(file: cli.File) -> Map<Text, Terms> {
-  terms.parse(read_text(file)) catch terms.BadTerms(e) {
+  csv_files.parse_terms(read_text(file)) catch BadFile(e) {
     fail bad_input("{file.text()}: {e.message}")
   }
 }
 
 fn read_rates(file: cli.File, agreed: Map<Text, Terms>) -> Rates {
-  rates.parse(read_text(file), agreed) catch rates.BadRates(e) {
+  csv_files.parse_rates(read_text(file), agreed) catch BadFile(e) {
     fail bad_input("{file.text()}: {e.message}")
   }
 }

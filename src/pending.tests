@@ -1,7 +1,7 @@
 import ./clock
+import ./csv_files
 import ./diary
 import ./period
-import ./rates
 import ./samples { multiline, terms_of }
 
 // Lists the pending days that count for the client, or else for anyone. Only `capped` has a cap,
@@ -9,7 +9,7 @@ import ./samples { multiline, terms_of }
 fn counted(lines: Str, dates: Str, client: Text? = none) -> Text {
   agreed = terms_of("a,1,up,; capped,1,up,; unrated,15,down,")
   rows = "a,2026-01-01,1,\ncapped,2026-01-01,1,\ncapped,2030-01-01,1,5"
-  known = rates.parse("client,from,rate,cap\n{rows}", agreed)
+  known = csv_files.parse_rates("client,from,rate,cap\n{rows}", agreed)
   days = billing.bill(diary.parse(multiline(lines)).pages, clock.any_hour, agreed)
   books = Books { days, terms: agreed, rates: known }
   counting = days_that_count(books, Request { period: period.parse(dates), client })

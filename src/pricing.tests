@@ -1,5 +1,5 @@
 import ./billing { Charge }
-import ./rates
+import ./csv_files
 import ./samples { date_of, terms_of }
 
 // Each day is its date and its billed minutes.
@@ -11,7 +11,7 @@ fn amounts(rows: Str, days: [(Str, Int)], header: Str = "client,from,rate,cap") 
     charge: Charge { worked: 1, billed },
   })
 
-  priced = price("a", workdays, rates.parse("{header}\n{rows}", agreed))
+  priced = price("a", workdays, csv_files.parse_rates("{header}\n{rows}", agreed))
   priced.map(day => "{day.amount}").join(" ")
 }
 

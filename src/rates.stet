@@ -1,9 +1,5 @@
-// Each client's dated rates, monthly caps and weekend premiums, and the CSV file that lists them.
-import csv
+// Each client's dated rates, monthly caps and weekend premiums.
 import time { Date }
-import unicode
-import ./cells
-import ./terms { Terms }
 
 pub type Money = Decimal(2)
 pub type Price = Money where 0 <= it <= 10_000_000
@@ -50,112 +46,12 @@ pub fn Rates.has_cap(self, client: Text) -> Bool {
   @by_client.get(client) is some(theirs) and theirs.any(rate => rate.cap is not none)
 }
 
-// A number's own reader would also take a sign, an exponent or more decimals.
-type PlainPrice { price: Price }
+pub fn Rates.new() -> Rates { Rates { by_client: Map() } }
 
-PlainPrice is Shown {
-  fn text(self) -> Text { "{@price}" }
-}
-
-PlainPrice is FromText {
-  misfit = "must be a plain number from 0 to 10000000, with two decimals at most"
-
-  fn read(text: Str) -> PlainPrice? {
-    (whole, fraction) = text.cut('.')
-    cents = fraction else "00"
-    if not is_digits(whole) or not is_digits(cents) or cents.size > 2 { return none }
-    PlainPrice { price: try Price.of(try Money.read(text)) }
-  }
-}
-
-fn is_digits(text: Str) -> Bool {
-  not text.is_empty() and text.bytes.all(byte => byte.is_digit())
-}
-
-// A date's own reader would also take a timestamp.
-type PlainDate { date: Date }
-
-PlainDate is Shown {
-  fn text(self) -> Text { "{@date}" }
-}
-
-PlainDate is FromText {
-  misfit = "must be a date such as 2027-01-04"
-
-  fn read(text: Str) -> PlainDate? { PlainDate { date: try Date.parse(text) } }
-}
-
-// A whole number's own reader would also take a sign, or 5.0.
-type PlainPercent { percent: Percent }
-
-PlainPercent is Shown {
-  fn text(self) -> Text { "{@percent}" }
-}
-
-PlainPercent is FromText {
-  misfit = "must be a percentage from 0 to 200, in digits alone"
-
-  fn read(text: Str) -> PlainPercent? {
-    PlainPercent { percent: try Percent.of(try text.parse_digits(10)) }
-  }
-}
-
-data Row {
-  client: Text,
-  from: PlainDate,
-  rate: PlainPrice,
-  cap: PlainPrice?,
-  weekend: PlainPercent?,
-}
-
-Row is csv.Csv
-
-pub data BadRates { message: Text }
-
-const padding = ascii_set(" \t")  // This is what `trim_cells` removes.
-
-// The weekend column is optional, so under a heading that's nearly right it would be ignored.
-fn check_headings(text: Str) {
-  var reader = csv.reader(text, ',')
-  _ = reader.next() catch e { fail BadRates { message: "{e}" } }
-  for heading in reader.row {
-    if unicode.lower(heading).contains("weekend") and heading.trim_chars(padding) != "weekend" {
-      fail BadRates {
-        message: "the heading \"{heading}\" must be exactly weekend, or not have that word in it",
-      }
-    }
-  }
-}
-
-pub fn parse(text: Str, terms: Map<Text, Terms>) -> Rates {
-  if cells.find_line_break(text) is some(message) { fail BadRates { message } }
-  check_headings(text)
-  options = csv.RecordOptions { allow_missing: ["weekend"], trim_cells: true }
-  rows = csv.decode<Row>(text, ',', options) catch e { fail BadRates { message: "{e}" } }
-
-  var by_client = Map<Text, List<Rate>>()
-  by_date = rows.sorted_by(row => row.from.date)
-  for at, row in by_date {
-    invariant every _, listed in by_client { is_in_order(listed) }
-    invariant every _, listed in by_client {
-      every earlier in listed { at > 0 and earlier.from <= by_date[at - 1].from.date }
-    }
-
-    rate = Rate {
-      from: row.from.date,
-      hourly: row.rate.price,
-      cap: row.cap?.price,
-      weekend: row.weekend?.percent else 0,
-    }
-
-    if not terms.has(row.client) { fail BadRates { message: "\"{row.client}\" has no terms" } }
-    edit theirs = by_client.get_or_insert(row.client, [])
-    if theirs.last() is some(latest) and latest.from == rate.from {
-      fail BadRates { message: "{row.client} has two rates from {rate.from}" }
-    }
-
-    theirs.push(rate)
-  }
-
-  Rates { by_client }
+// Returns false, and adds nothing, unless the rate begins after all of the client's others.
+pub fn Rates.add_later(edit self, client: Text, rate: Rate) -> Bool {
+  edit theirs = @by_client.get_or_insert(client, [])
+  if theirs.last() is some(latest) and latest.from >= rate.from { return false }
+  theirs.push(rate)
+  true
 }

@@ -1,12 +1,13 @@
+import ./csv_files { BadFile, parse_rates }
 import ./samples { date_of, terms_of }
 
 const header = "client,from,rate,cap\n"
 const weekend_header = "client,from,rate,cap,weekend\n"
 
-fn read(text: Str) -> Rates { parse(text, terms_of("a,15,up,; b,6,down,")) }
+fn read(text: Str) -> Rates { parse_rates(text, terms_of("a,15,up,; b,6,down,")) }
 
 fn refusal(text: Str) -> Text {
-  _ = read(text) catch BadRates(e) { return e.message }
+  _ = read(text) catch BadFile(e) { return e.message }
   "accepted"
 }
 

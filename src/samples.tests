@@ -1,6 +1,7 @@
 // Makes the small diaries, terms and dates that tests begin with.
 import time { Date }
 import ./clock { Hours, any_hour }
+import ./csv_files
 import ./days { Day }
 import ./diary
 import ./terms { Terms }
@@ -16,7 +17,7 @@ pub fn days_of(text: Str, hours: Hours = any_hour) -> List<Day> {
 }
 
 pub fn terms_of(rows: Str) -> Map<Text, Terms> {
-  terms.parse(multiline("client,step,rounding,minimum; {rows}"))
+  csv_files.parse_terms(multiline("client,step,rounding,minimum; {rows}"))
 }
 
 pub fn date_of(text: Str) -> Date { Date.parse(text) else panic("that's a date") }

@@ -1,6 +1,4 @@
-// Each client's rounding terms, and the CSV file that lists them.
-import csv
-import ./cells
+// Each client's rounding terms.
 import ./clock { midnight }
 import ./diary { Length }
 
@@ -52,33 +50,4 @@ pub fn Terms.description(self) -> Text {
 
   rule = "rounded {direction} {@step.with_noun("minute", "minutes")}"
   if @minimum == 0 { rule } else { "{rule}, and at least {clock.length_text(@minimum)} a day" }
-}
-
-data Row { client: Text, step: Length, rounding: Rounding, minimum: Minutes? }
-Row is csv.Csv
-
-pub data BadTerms { message: Text }
-
-pub fn parse(text: Str) -> Map<Text, Terms> {
-  if cells.find_line_break(text) is some(message) { fail BadTerms { message } }
-
-  // The minimum's column is required even if it's empty, so that a misspelled one isn't ignored.
-  rows = csv.decode<Row>(text, ',', csv.RecordOptions { trim_cells: true }) catch e {
-    fail BadTerms { message: "{e}" }
-  }
-
-  var by_client = Map<Text, Terms>()
-  for row in rows {
-    name = row.client
-    if not diary.is_client_name(name) {
-      fail BadTerms {
-        message: "a client's name is one word other than break or a comment, and not \"{name}\"",
-      }
-    }
-
-    if by_client.has(name) { fail BadTerms { message: "{name} is listed twice" } }
-    by_client[name] = Terms { step: row.step, rounding: row.rounding, minimum: row.minimum else 0 }
-  }
-
-  by_client
 }

@@ -1,3 +1,5 @@
+import ./csv_files { parse_terms }
+
 fn billed(terms: Terms, days: [Minutes]) -> List<Int> { days.map(day => terms.billable(day)) }
 
 test "each direction rounds to the step" {
@@ -14,12 +16,12 @@ test "the minimum applies after rounding, on a day with any work" {
 const header = "client,step,rounding,minimum\n"
 
 fn refusal(text: Str) -> Text {
-  _ = parse(text) catch e { return e.message }
+  _ = parse_terms(text) catch e { return e.message }
   "accepted"
 }
 
 test "terms are read from CSV" {
-  terms = parse(header + "acme,15,up,\nbolt, 6, nearest, 30\n")
+  terms = parse_terms(header + "acme,15,up,\nbolt, 6, nearest, 30\n")
   expect terms.values().map(it => it.description())
     == ["rounded up to 15 minutes", "rounded to the nearest 6 minutes, and at least 0:30 a day"]
   expect terms.keys() == ["acme", "bolt"]
@@ -55,7 +57,7 @@ test "a diary can name every client who has terms" {
   ]
   for first in pieces {
     for second in pieces {
-      agreed = parse(header + "\"{first}{second}\",6,up,") catch _ { continue }
+      agreed = parse_terms(header + "\"{first}{second}\",6,up,") catch _ { continue }
       client = agreed.keys()[0]
       entries = diary.parse("2027-01-04\n9 + {client}").pages[0].entries
       expect entries.map(entry => entry.mark) == [:start(diary.Task { party: :client(client) })]

@@ -1,6 +1,5 @@
-import ./rates
+// What both files refuse. terms.tests and rates.tests try each one's own columns.
 import ./samples { terms_of }
-import ./terms
 
 table File | header: Str                          | row: Str {
   terms    | "client,step,rounding,minimum,note," | "a,15,up,30,hm,"
@@ -11,10 +10,10 @@ fn File.refusal(self, text: Str) -> Text {
   agreed = terms_of("a,15,up,30")
   match self {
     :terms => {
-      _ = terms.parse(text) catch e { return e.message }
+      _ = parse_terms(text) catch e { return e.message }
     }
     :rates => {
-      _ = rates.parse(text, agreed) catch e { return e.message }
+      _ = parse_rates(text, agreed) catch e { return e.message }
     }
   }
 
