@@ -1,7 +1,7 @@
-import ./drawn
+import ./models/drawn
 import ./review
 import ./samples { days_of, multiline, one_day }
-import ./slow_reader { Run, Spell }
+import ./models/slow_reader { Run, Spell }
 
 fn outcomes(text: Str) -> List<Outcome> { days_of(multiline(text)).map(day => day.outcome) }
 

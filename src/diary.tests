@@ -1,4 +1,4 @@
-import ./drawn
+import ./models/drawn
 
 fn mark_of(text: Str) -> Mark { parse_entry(Line { number: 1, text }).mark }
 

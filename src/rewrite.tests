@@ -1,6 +1,6 @@
 import ./clock { any_hour }
 import ./compare
-import ./drawn
+import ./models/drawn
 import ./samples { days_of, multiline }
 
 // Lines are separated by semicolons.

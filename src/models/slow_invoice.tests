@@ -4,8 +4,8 @@ import random { Rng }
 import time { Date }
 import server/scenarios { CommandResult }
 import ./drawn { Day, Deal, Drawn, hours_and_minutes }
-import ./printed
-import ./commands/program
+import ./slow_printer
+import ../commands/program
 import ./slow_reader { Worked }
 
 data Rate { client: Text, from: Text, hourly: Int, cap: Int?, weekend: Int? }
@@ -108,7 +108,7 @@ fn Books.lines(self, deal: Deal) -> List<Line> {
   var lines = List<Line>()
   for day in @diary.days.sorted_by(day => day.date()) {
     date = day.date()
-    worked = printed.billable_day(@diary, day) catch _ { continue }
+    worked = slow_printer.billable_day(@diary, day) catch _ { continue }
     if worked.minutes_of(deal.client) == 0 { continue }
     rate = @rate(deal.client, date) else continue
     billed = slow_reader.billed(deal, worked.minutes_of(deal.client))
@@ -132,7 +132,7 @@ fn has_bad_line(day: Day) -> Bool { day.body.any(line => line.complaint is not n
 
 fn Books.names_a_stranger(self, day: Day) -> Bool {
   strangers = drawn.clients.filter(name => @diary.deals.all(deal => deal.client != name))
-  strangers.any(name => printed.lines_that_name(day, name).size > 0)
+  strangers.any(name => slow_printer.lines_that_name(day, name).size > 0)
 }
 
 fn Books.stands_for(self, day: Day, date: Str) -> Bool {
@@ -151,9 +151,10 @@ fn Books.pending(self, day: Day, client: Str, request: Request) -> Text? {
   has_cap = @rates.any(rate => rate.client == client and rate.cap is not none)
   from: Text = if has_cap { "{request.first[..7]}-01" } else { request.first }
   if not calendar(from, request.last).any(date => @stands_for(day, date)) { return none }
-  worked = printed.billable_day(@diary, day) catch held {
-    is_theirs =
-      has_bad_line(day) or @names_a_stranger(day) or printed.lines_that_name(day, client).size > 0
+  worked = slow_printer.billable_day(@diary, day) catch held {
+    is_theirs = has_bad_line(day)
+      or @names_a_stranger(day)
+      or slow_printer.lines_that_name(day, client).size > 0
     return if is_theirs { held.reason } else { none }
   }
 
@@ -163,7 +164,7 @@ fn Books.pending(self, day: Day, client: Str, request: Request) -> Text? {
 
 fn Books.expected_invoice(self, deal: Deal, request: Request) -> Text? {
   lines = @lines(deal).filter(line => request.first <= line.date <= request.last)
-  sheet = try printed.expected_sheet(deal, lines.map(line => (line.date, line.worked)))
+  sheet = try slow_printer.expected_sheet(deal, lines.map(line => (line.date, line.worked)))
   waiting = dates.filter(date => @diary.days.any(day => {
     day.date() == date and @pending(day, deal.client, request) is not none
   }))
@@ -190,7 +191,7 @@ fn Books.expected(self, request: Request) -> CommandResult {
   var stderr = ""
   for day in @diary.days.sorted_by(day => day.date()) {
     for reason in Set.of(clients.filter_map(client => @pending(day, client, request))) {
-      stderr.add("timesheet: {printed.title(day)} is pending: {reason}\n")
+      stderr.add("timesheet: {slow_printer.title(day)} is pending: {reason}\n")
     }
   }
 
@@ -204,7 +205,7 @@ test "invoice prints each client's invoice and timesheet, and names the pending 
   var rng = random.new(seed)
   books = draw_books(edit rng)
   request = draw_request(edit rng, books)
-  printed.expect_tables(books.invoice(request), books.expected(request))
+  slow_printer.expect_tables(books.invoice(request), books.expected(request))
 }
 
 // Returns each row of the invoices' tables, after its client's name.

@@ -1,13 +1,13 @@
 // Compares whole generated days with a slow model of README.md's rules, and with the old reader.
-import ./billing
-import ./clock { any_hour }
-import ./compare
-import ./days
-import ./diary
-import ./rewrite
-import ./samples { days_of, terms_of }
-import ./terms
-import ./timesheet
+import ../billing
+import ../clock { any_hour }
+import ../compare
+import ../days
+import ../diary
+import ../rewrite
+import ../samples { days_of, terms_of }
+import ../terms
+import ../timesheet
 
 table Who | word: Str {
   acme    | "acme"
@@ -162,7 +162,7 @@ test "a settled day is rewritten, and the old reader agrees" (start: Start, step
   expect compare.with_old_reader(rewritten, original).all_agree
 }
 
-const example: Str = embed "../example/diary.txt"
+const example: Str = embed "../../example/diary.txt"
 
 test "no command fails on a damaged day" (position: u16, byte: u8) {
   var bytes = copy example.bytes

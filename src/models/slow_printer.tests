@@ -2,8 +2,8 @@
 // the slow reader leads us to expect. The widths of columns are left to the example in main.tests.
 import server/scenarios { CommandResult }
 import ./drawn { Day, Deal, Drawn, hours_and_minutes, on_24_hour_clock }
-import ./old_diary { OldDiary }
-import ./commands/program
+import ../old_diary { OldDiary }
+import ../commands/program
 import ./slow_reader { Held, Run, Worked }
 
 fn unpadded(text: Str) -> List<Text> { text.lines().map(line => line.words().list().join(" ")) }
