@@ -1,3 +1,4 @@
+import ./models/author
 import ./models/drawn
 import ./review
 import ./samples { days_of, multiline, one_day }
@@ -68,7 +69,7 @@ fn runs(timeline: Timeline) -> List<Run> {
 }
 
 test "each day of a drawn diary is settled or held as the slow reader has it" (seed: Int) {
-  written = drawn.draw(seed)
+  written = author.draw(seed)
   (first, last) = written.hours else (0, 1440)
   days = days_of(written.text, Hours { first, last })
   expect days.size == written.days.size
@@ -91,7 +92,7 @@ fn dated_work(days: [Day]) -> List<(time.Date, List<(Int, Int, diary.Task)>)> {
 
 // An editor may show any of Unicode's line breaks as the end of a line.
 test "however a line ends, it's read as usual or a person is shown it" (seed: Int, position: u16) {
-  written = drawn.draw(seed)
+  written = author.draw(seed)
   lines = written.text.lines()
   if lines.is_empty() { return }
   number = Int(position) % lines.size + 1

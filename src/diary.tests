@@ -1,4 +1,4 @@
-import ./models/drawn
+import ./models/author
 
 fn mark_of(text: Str) -> Mark { parse_entry(Line { number: 1, text }).mark }
 
@@ -59,7 +59,7 @@ test "adding any comment to a diary's marks changes no entry" (seed: Int, remark
   // With a line break it would be another line or a bad one, and with a digit first, a note.
   if remark.chars.any(c => c is '\n'..='\r' | '\u{85}' | '\u{2028}' | '\u{2029}') { return }
   comment = if remark.get(0) is some('0'..='9') { "# {remark}" } else { "#{remark}" }
-  written = drawn.draw(seed)
+  written = author.draw(seed)
   var lines = written.text.lines().map(line => "{line}")
   for day in written.days {
     for mark in day.marks { lines[mark.line - 1].add(" {comment}") }

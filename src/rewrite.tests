@@ -1,6 +1,6 @@
 import ./clock { any_hour }
 import ./compare
-import ./models/drawn
+import ./models/author
 import ./samples { days_of, multiline }
 
 // Lines are separated by semicolons.
@@ -54,7 +54,7 @@ test "the old reader agrees on each day that was rewritten, whatever else the di
   position: u16,
   picks: [u8; 3],
 ) {
-  var lines = drawn.draw(seed).text.lines().map(line => "{line}")
+  var lines = author.draw(seed).text.lines().map(line => "{line}")
   odd_line = picks.map(pick => "{odd_chars[Int(pick) % odd_chars.size]}").join("")
   lines.insert(Int(position) % (lines.size + 1), odd_line)
   parsed = diary.parse(lines.join("\n")) catch _ { return }

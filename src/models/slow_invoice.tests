@@ -3,6 +3,7 @@
 import random { Rng }
 import time { Date }
 import server/scenarios { CommandResult }
+import ./author
 import ./drawn { Day, Deal, Drawn, hours_and_minutes }
 import ./slow_printer
 import ../commands/program
@@ -25,7 +26,7 @@ const weekend_dates: List<Text> = [
 fn pick<T: Copy>(edit rng: Rng, choices: [T]) -> T { choices[rng.below(choices.size)] }
 
 fn draw_books(edit rng: Rng) -> Books {
-  diary = drawn.draw(rng.below(1_000_000_000), dates)
+  diary = author.draw(rng.below(1_000_000_000), dates)
   has_weekend_column = rng.chance(0.75)
   var rates = List<Rate>()
   for deal in diary.deals {
@@ -108,7 +109,7 @@ fn Books.lines(self, deal: Deal) -> List<Line> {
   var lines = List<Line>()
   for day in @diary.days.sorted_by(day => day.date()) {
     date = day.date()
-    worked = slow_printer.billable_day(@diary, day) catch _ { continue }
+    worked = slow_reader.billable_day(@diary, day) catch _ { continue }
     if worked.minutes_of(deal.client) == 0 { continue }
     rate = @rate(deal.client, date) else continue
     billed = slow_reader.billed(deal, worked.minutes_of(deal.client))
@@ -131,8 +132,8 @@ fn Books.lines(self, deal: Deal) -> List<Line> {
 fn has_bad_line(day: Day) -> Bool { day.body.any(line => line.complaint is not none) }
 
 fn Books.names_a_stranger(self, day: Day) -> Bool {
-  strangers = drawn.clients.filter(name => @diary.deals.all(deal => deal.client != name))
-  strangers.any(name => slow_printer.lines_that_name(day, name).size > 0)
+  strangers = author.clients.filter(name => @diary.deals.all(deal => deal.client != name))
+  strangers.any(name => slow_reader.lines_that_name(day, name).size > 0)
 }
 
 fn Books.stands_for(self, day: Day, date: Str) -> Bool {
@@ -151,10 +152,10 @@ fn Books.pending(self, day: Day, client: Str, request: Request) -> Text? {
   has_cap = @rates.any(rate => rate.client == client and rate.cap is not none)
   from: Text = if has_cap { "{request.first[..7]}-01" } else { request.first }
   if not calendar(from, request.last).any(date => @stands_for(day, date)) { return none }
-  worked = slow_printer.billable_day(@diary, day) catch held {
+  worked = slow_reader.billable_day(@diary, day) catch held {
     is_theirs = has_bad_line(day)
       or @names_a_stranger(day)
-      or slow_printer.lines_that_name(day, client).size > 0
+      or slow_reader.lines_that_name(day, client).size > 0
     return if is_theirs { held.reason } else { none }
   }
 
@@ -187,7 +188,7 @@ fn Books.expected_invoice(self, deal: Deal, request: Request) -> Text? {
 }
 
 fn Books.expected(self, request: Request) -> CommandResult {
-  clients = drawn.clients.sorted().filter(name => request.client is none or request.client == name)
+  clients = author.clients.sorted().filter(name => request.client is none or request.client == name)
   var stderr = ""
   for day in @diary.days.sorted_by(day => day.date()) {
     for reason in Set.of(clients.filter_map(client => @pending(day, client, request))) {

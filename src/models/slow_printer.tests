@@ -1,12 +1,19 @@
-// Runs each command on drawn diaries, and compares all that it prints, and its exit code, with what
-// the slow reader leads us to expect. The widths of columns are left to the example in main.tests.
+// Runs `bill`, `compare` and `rewrite` on drawn diaries, and compares all that each prints, and its
+// exit code, with what the slow reader leads us to expect. The widths of columns are left to the
+// examples in src/commands.
 import server/scenarios { CommandResult }
+import ./author
 import ./drawn { Day, Deal, Drawn, hours_and_minutes, on_24_hour_clock }
 import ../old_diary { OldDiary }
 import ../commands/program
 import ./slow_reader { Held, Run, Worked }
 
 fn unpadded(text: Str) -> List<Text> { text.lines().map(line => line.words().list().join(" ")) }
+
+pub fn expect_tables(actual: CommandResult, expected: CommandResult) {
+  expect unpadded(actual.stdout) == unpadded(expected.stdout)
+  expect (actual.exit_code, actual.stderr) == (expected.exit_code, expected.stderr)
+}
 
 pub fn title(day: Day) -> Text { "{day.date()} (line {day.heading.number})" }
 fn times(run: Run) -> Text { "{on_24_hour_clock(run.start)}-{on_24_hour_clock(run.end)}" }
@@ -16,25 +23,7 @@ fn source(run: Run) -> Text {
   if first == last { "line {first}" } else { "lines {first}-{last}" }
 }
 
-pub fn lines_that_name(day: Day, who: Str) -> List<Int> {
-  day.marks.filter_map(mark => match mark.action {
-    :start(job) | :interrupt(job) | :correct(_, job) if job.who == who => mark.line
-    :resume_named(named) if named == who => mark.line
-    else => none
-  })
-}
-
-pub fn billable_day(diary: Drawn, day: Day) -> Worked {
-  worked = slow_reader.read(diary, day)
-  for spell in worked.minutes {
-    who = spell.job.who
-    if who != "break" and not diary.deals.any(deal => deal.client == who) {
-      fail Held { reason: "line {lines_that_name(day, who)[0]}: {who} has no terms" }
-    }
-  }
-
-  worked
-}
+// ## bill
 
 fn expected_heading(deal: Deal) -> Text {
   direction: Text = if deal.rounding == "nearest" { "to the nearest" } else { "{deal.rounding} to" }
@@ -103,7 +92,7 @@ fn expected_review(day: Day, held: Held) -> Text {
 fn expected_bill(diary: Drawn) -> CommandResult {
   var billed = List<(Text, Worked)>(), reviews = ""
   for day in diary.days.sorted_by(day => day.date()) {
-    worked = billable_day(diary, day) catch held {
+    worked = slow_reader.billable_day(diary, day) catch held {
       reviews.add(expected_review(day, held))
       continue
     }
@@ -118,17 +107,14 @@ fn expected_bill(diary: Drawn) -> CommandResult {
   CommandResult { exit_code: if reviews.is_empty() { 0 } else { 1 }, stdout: sections.join("\n") }
 }
 
-pub fn expect_tables(actual: CommandResult, expected: CommandResult) {
-  expect unpadded(actual.stdout) == unpadded(expected.stdout)
-  expect (actual.exit_code, actual.stderr) == (expected.exit_code, expected.stderr)
-}
-
 test "bill prints each client's rows and totals, the balances and the held days" (seed: Int)
     with scenarios {
-  diary = drawn.draw(seed)
+  diary = author.draw(seed)
   result = program.run("bill diary terms {diary.hours_option()}", diary.text, diary.terms_file())
   expect_tables(result, expected_bill(diary))
 }
+
+// ## compare
 
 fn joined(day: Worked) -> List<Run> { day.runs((a, b) => a.job == b.job) }
 fn job_text(run: Run) -> Text { "{run.spell.job.who} {run.spell.job.note}".trim() }
@@ -169,10 +155,12 @@ fn expected_comparison(diary: Drawn) -> CommandResult {
 }
 
 test "compare lists just the intervals that one reader lacks" (seed: Int) with scenarios {
-  diary = drawn.draw(seed)
+  diary = author.draw(seed)
   result = program.run("compare diary {diary.hours_option()}", diary.text)
   expect_tables(result, expected_comparison(diary))
 }
+
+// ## rewrite
 
 fn exact_time(minute: Int) -> Text {
   if minute % 1440 == 0 { return hours_and_minutes(minute) }
@@ -218,7 +206,7 @@ fn expected_rewrite(diary: Drawn) -> CommandResult {
 
 test "rewrite keeps each minute's owner, and doing it again changes nothing" (seed: Int)
     with scenarios {
-  diary = drawn.draw(seed)
+  diary = author.draw(seed)
   arguments = "rewrite diary {diary.hours_option()}"
   result = program.run(arguments, diary.text)
   expect result == expected_rewrite(diary)

@@ -1,6 +1,9 @@
-// A slow model of the rules in README.md and NOTES.md, for drawn diaries. It tries every reading,
-// keeps an owner for each minute, and calls none of the program's code.
-import ./drawn { Day, Deal, Drawn, Job, Mark, OpenJob }
+// A slow model of all the rules for reading and billing a day of a drawn diary. It tries every
+// reading, keeps an owner for each minute, and calls none of the program's code. slow_printer.tests
+// and slow_invoice.tests go on from here to what each command should print.
+import ./drawn { Action, Day, Deal, Drawn, Job, Mark }
+
+pub data OpenJob { job: Job, begun_by: Char }
 
 // A job, and the lines that began and ended this spell of it.
 pub data Spell { job: Job, first_line: Int, last_line: Int }
@@ -26,6 +29,8 @@ pub fn Worked.runs(self, belong: fn(Spell, Spell) -> Bool) -> List<Run> {
 }
 
 fn held_at(mark: Mark, reason: Str) -> Held { Held { reason: "line {mark.line}: {reason}" } }
+
+// ## Times
 
 fn all_readings(marks: [Mark], hours: (Int, Int)) -> List<List<Int>> {
   var readings: List<List<Int>> = [[]]
@@ -53,6 +58,27 @@ fn advice(marks: [Mark], readings: [List<Int>]) -> Text {
   "write midnight as 0:00 or 24:00"
 }
 
+// ## Marks
+
+// Returns the jobs that are open after the action, the one in hand first, or none if the action
+// makes no sense.
+pub fn leaves_open(action: Action, open: [OpenJob]) -> List<OpenJob>? {
+  waiting = open[min(1, open.size)..]
+  match action {
+    :start(job) => [OpenJob { job, begun_by: '+' }] + waiting
+    :interrupt(job) if open.size > 0 => [OpenJob { job, begun_by: '>' }] + open
+    :resume if waiting.size > 0 => copy waiting
+    :resume_named(who) => copy waiting[try waiting.find_where(it => it.job.who == who)..]
+    :correct(_, _) => copy open
+    :stop if open.size > 0 => List<OpenJob>()
+    else => none
+  }
+}
+
+pub fn stops_an_interruption(action: Action, open: [OpenJob]) -> Bool {
+  action is :stop and open.first()?.begun_by == '>'
+}
+
 fn senseless(mark: Mark) -> Held {
   match mark.action {
     :interrupt(_) => held_at(mark, "there is nothing to interrupt")
@@ -61,7 +87,9 @@ fn senseless(mark: Mark) -> Held {
   }
 }
 
-pub fn follow(marks: [Mark], times: [Int], is_old_reader: Bool = false) -> Worked {
+// The two readers follow marks alike, except that the old one takes a stop to end an interruption,
+// where the new one suspects a forgotten `<`.
+fn follow(marks: [Mark], times: [Int], may_stop_an_interruption: Bool) -> Worked {
   var minutes = List<Spell>(), open = List<OpenJob>()
   for at, mark in marks {
     if at > 0 {
@@ -70,11 +98,11 @@ pub fn follow(marks: [Mark], times: [Int], is_old_reader: Bool = false) -> Worke
       minutes.grow_by(times[at] - times[at - 1], spell)
     }
 
-    if mark.action.stops_an_interruption(open) and not is_old_reader {
+    if stops_an_interruption(mark.action, open) and not may_stop_an_interruption {
       fail held_at(mark, "an interruption is still open, so end it with < first")
     }
 
-    open = mark.action.leaves_open(open) else fail senseless(mark)
+    open = leaves_open(mark.action, open) else fail senseless(mark)
     :correct(length, job) = mark.action else continue
     from = minutes.size - length
     if from < 0 {
@@ -97,6 +125,8 @@ pub fn follow(marks: [Mark], times: [Int], is_old_reader: Bool = false) -> Worke
 
   Worked { start: times.first() else 0, minutes }
 }
+
+// ## A whole day
 
 pub fn read(diary: Drawn, day: Day) -> Worked {
   if diary.days.count(other => other.date() == day.date()) > 1 {
@@ -121,8 +151,43 @@ pub fn read(diary: Drawn, day: Day) -> Worked {
     }
   }
 
-  follow(day.marks, times)
+  follow(day.marks, times, may_stop_an_interruption: false)
 }
+
+// ## Billing
+
+pub fn lines_that_name(day: Day, who: Str) -> List<Int> {
+  day.marks.filter_map(mark => match mark.action {
+    :start(job) | :interrupt(job) | :correct(_, job) if job.who == who => mark.line
+    :resume_named(named) if named == who => mark.line
+    else => none
+  })
+}
+
+// `bill` and `invoice` read the terms, and so have one more reason to hold a day.
+pub fn billable_day(diary: Drawn, day: Day) -> Worked {
+  worked = read(diary, day)
+  for spell in worked.minutes {
+    who = spell.job.who
+    if who != "break" and not diary.deals.any(deal => deal.client == who) {
+      fail Held { reason: "line {lines_that_name(day, who)[0]}: {who} has no terms" }
+    }
+  }
+
+  worked
+}
+
+pub fn billed(deal: Deal, worked: Int) -> Int {
+  var below = 0, above = 0
+  while below + deal.step <= worked { below += deal.step }
+  while above < worked { above += deal.step }
+  goes_down =
+    deal.rounding == "down" or (deal.rounding == "nearest" and worked - below < above - worked)
+
+  max(if goes_down { below } else { above }, deal.minimum)
+}
+
+// ## The old reader
 
 // To the old reader, a comment is more of the note, and spoils a mark that can't have one.
 fn with_comment_as_note(mark: Mark) -> Mark? {
@@ -151,49 +216,5 @@ pub fn guess(day: Day) -> Worked? {
     })
   }
 
-  follow(marks, times, is_old_reader: true) catch _ { return none }
-}
-
-pub fn billed(deal: Deal, worked: Int) -> Int {
-  var below = 0, above = 0
-  while below + deal.step <= worked { below += deal.step }
-  while above < worked { above += deal.step }
-  goes_down =
-    deal.rounding == "down" or (deal.rounding == "nearest" and worked - below < above - worked)
-
-  max(if goes_down { below } else { above }, deal.minimum)
-}
-
-// Without this, a change to the drawing could leave the other tests with little to check.
-test "the drawn days have every reason to be held, and many are settled" {
-  var reasons = List<Text>(), settled = 0
-  for seed in 0..200 {
-    diary = drawn.draw(seed)
-    for day in diary.days {
-      _ = read(diary, day) catch held {
-        reasons.push(held.reason)
-        continue
-      }
-
-      settled += 1
-    }
-  }
-
-  expect settled * 3 > settled + reasons.size
-  for words in [
-    "more than once",
-    "shorthand",
-    "no allowed reading",
-    "more than one reading, so add",
-    "more than one reading, so write",
-    "over 10 hours",
-    "to interrupt",
-    "to resume",
-    "to stop",
-    "still open",
-    "reaches back",
-    "no stop mark",
-  ] {
-    expect reasons.any(reason => reason.contains(words))
-  }
+  follow(marks, times, may_stop_an_interruption: true) catch _ { return none }
 }
