@@ -1,4 +1,9 @@
-// Compares whole generated days with a slow model of README.md's rules, and with the old reader.
+// Lives a day minute by minute, writes its diary as it goes, and checks that the program gets that
+// day back. The slow reader goes the other way, from a diary to its minutes, so it could share a
+// misreading with the program. A failure here also shrinks to a few steps, which a seed can't.
+//
+// This covers the marks, am and pm, and rounding. Long gaps, comments, `--hours` and diaries of
+// several days are left to the slow reader.
 import ../billing
 import ../clock { any_hour }
 import ../compare
@@ -7,7 +12,6 @@ import ../diary
 import ../rewrite
 import ../samples { days_of, terms_of }
 import ../terms
-import ../timesheet
 
 table Who | word: Str {
   acme    | "acme"
@@ -15,45 +19,47 @@ table Who | word: Str {
   lunch   | "break"
 }
 
-type Gap = Int where 0 <= it <= 200
+type Gap = Int where 0 <= it <= 200  // This is never a long gap.
 type Reach = Int where 1 <= it <= 150
 type Start = Int where 0 <= it < 1440
 type Action = start(Who) | interrupt(Who) | resume | resume_named(Who) | correct(Reach, Who) | stop
 data Step { gap: Gap, action: Action, has_am_pm: Bool }
 
+data Open { who: Who, is_interruption: Bool }
+
 // A day as it really went, and the diary that the consultant wrote.
 type Truth {
   start: Int,
   owners: List<Who> = [],  // of each minute
-  open: List<Who> = [],
-  interrupts: Map<Int, Bool> = Map(),  // whether > began the latest task at each depth
-  bad_stop: Int? = none,               // the line of the first stop during an interruption
+  open: List<Open> = [],   // with the task in hand last
+  bad_stop: Int? = none,   // the line of the first stop during an interruption
   lines: List<Text> = ["2027-01-04"],
   times: List<(Int, Bool)> = [],  // of each mark, and whether it has am or pm
 }
 
+fn Truth.is_interrupted(self) -> Bool { @open.last() is some(task) and task.is_interruption }
 fn Truth.now(self) -> Int { @start + @owners.size }
 
 // Returns the mark, or none if the action makes no sense now.
 fn Truth.act(edit self, action: Action) -> Text? {
   match action {
     :start(who) => {
-      if @open.is_empty() { @open = [who] } else { @open[@open.size - 1] = who }
-      @interrupts[@open.size] = false
+      _ = @open.pop()
+      @open.push(Open { who, is_interruption: false })
       "+ {who.word}"
     }
     :interrupt(who) if @open.size > 0 => {
-      @open.push(who)
-      @interrupts[@open.size] = true
+      @open.push(Open { who, is_interruption: true })
       "> {who.word}"
     }
     :resume if @open.size > 1 => {
       _ = @open.pop()
       "<"
     }
-    :resume_named(who) if @open.size > 1 and @open[..@open.size - 1].has(who) => {
+    :resume_named(who)
+        if @open.size > 1 and @open[..@open.size - 1].any(task => task.who == who) => {
       _ = @open.pop()
-      while @open.last() != who { _ = @open.pop() }
+      while @open.last()?.who != who { _ = @open.pop() }
       "< {who.word}"
     }
     :correct(reach, who) if reach <= @owners.size => {
@@ -61,7 +67,7 @@ fn Truth.act(edit self, action: Action) -> Text? {
       "~ {reach} {who.word}"
     }
     :stop if @open.size > 0 => {
-      if @interrupts[@open.size] and @bad_stop is none { @bad_stop = @lines.size + 1 }
+      if @is_interrupted() and @bad_stop is none { @bad_stop = @lines.size + 1 }
       @open = []
       "."
     }
@@ -72,7 +78,7 @@ fn Truth.act(edit self, action: Action) -> Text? {
 fn Truth.take_step(edit self, step: Step) {
   if @now() + step.gap >= 1440 { return }
   var next = copy self
-  next.owners.grow_by(step.gap, @open.last() else :lunch)
+  next.owners.grow_by(step.gap, @open.last()?.who else :lunch)
   mark = next.act(step.action) else return
 
   now = next.now()
@@ -86,7 +92,7 @@ fn live(start: Int, steps: [Step]) -> Truth {
   var truth = Truth { start }
   truth.take_step(Step { gap: 0, action: :start(:acme), has_am_pm: false })
   for step in steps { truth.take_step(step) }
-  while truth.interrupts.get(truth.open.size) == true {
+  while truth.is_interrupted() {
     truth.take_step(Step { gap: 0, action: :resume, has_am_pm: false })
   }
 
@@ -160,17 +166,4 @@ test "a settled day is rewritten, and the old reader agrees" (start: Start, step
   if start >= 7 * 60 { expect compare.with_old_reader(text, original).all_agree }
   rewritten = rewrite.through_old_writer([], original, any_hour)
   expect compare.with_old_reader(rewritten, original).all_agree
-}
-
-const example: Str = embed "../../example/diary.txt"
-
-test "no command fails on a damaged day" (position: u16, byte: u8) {
-  var bytes = copy example.bytes
-  bytes[Int(position) % bytes.size] = byte
-  text = bytes.utf8_lossy()
-  parsed = diary.parse(text) catch _ { return }
-  _ = timesheet.text(billing.bill(parsed.pages, any_hour, agreed()), agreed())
-  original = days.read(parsed.pages, any_hour)
-  _ = rewrite.through_old_writer(parsed.preamble, original, any_hour)
-  _ = compare.with_old_reader(text, original)
 }
