@@ -56,7 +56,7 @@ fn no_terms(page: Page, client: Text) -> NoTerms {
   claim result.client == client
   claim marks.is_first_to_name(page.entries, result.line, :client(client))
 
-  first = page.entries.first_where(entry => entry.mark.names(:client(client)))
+  first = page.entries.first_where(entry => entry.mark.client() == client)
     else panic("a client has time only if a mark names them")
 
   NoTerms { client, line: first.line }

@@ -79,7 +79,7 @@ fn check_cells(text: Str) -> List<Text> {
   var reader = csv.reader(text, ','), headings = List<Text>()
   while next_row(edit reader) {
     if headings.is_empty() { headings = reader.row }
-    at = reader.row.find_where(cell => cell.chars.any(c => diary.is_line_break(c))) else continue
+    at = reader.row.find_where(cell => diary.has_line_break(cell)) else continue
     column = headings.get(at).map(heading => " in the column \"{heading}\"") else ""
     fail BadFile { message: "a cell{column} has a line break in it, on line {reader.line}" }
   }

@@ -9,9 +9,6 @@ pub type Party = client(Text) | nobody
 // What some time was spent on. A break is nobody's.
 pub data Task { party: Party, note: Text = "" }
 
-// A task that has begun and hasn't ended. It's an interruption if `>` began it.
-pub data OpenTask { task: Task, is_interruption: Bool }
-
 // A number of minutes that a day could hold.
 pub type Length = Int where 1 <= it <= midnight
 
@@ -59,15 +56,8 @@ pub fn Party.name(self) -> Str {
   }
 }
 
-pub fn Mark.names(self, party: Party) -> Bool {
-  match self {
-    :start(task) | :interrupt(task) | :correct(_, task) => task.party == party
-    :resume_named(named) => named == party
-    :resume | :stop => false
-  }
-}
-
-pub fn Mark.client(self) -> Text? {
+// Returns the client whom the mark names. A break is no client, and a note names nobody.
+pub fn Mark.client(self) -> Str? {
   match self {
     :start(task) | :interrupt(task) | :correct(_, task) if task.party is :client(name) => name
     :resume_named(:client(name)) => name
@@ -75,31 +65,37 @@ pub fn Mark.client(self) -> Text? {
   }
 }
 
+// A diary line could name a client by it.
 pub fn is_client_name(name: Str) -> Bool {
   name.words().list() == [name]
     and not has_line_break(name)
-    and not starts_comment(name)
+    and not starts_trailing_comment(name)
     and name != break_name
 }
 
-pub fn is_line_break(c: Char) -> Bool {
-  c is '\n' | '\r' | '\u{b}' | '\u{c}' | '\u{85}' | '\u{2028}' | '\u{2029}'
+// An editor may show any of these as the end of a line.
+pub fn has_line_break(text: Str) -> Bool {
+  text.chars.any(c => c is '\n' | '\r' | '\u{b}' | '\u{c}' | '\u{85}' | '\u{2028}' | '\u{2029}')
 }
 
-// An editor may show it as several lines, so a note or a comment could hide a mark.
-fn has_line_break(text: Str) -> Bool { text.trim().chars.any(c => is_line_break(c)) }
+// With a line break inside it, a note or a comment could hide a mark. A CR or a form feed at either
+// end hides nothing, and is only white space.
+fn Line.has_inner_break(self) -> Bool { has_line_break(@text.trim()) }
 
-fn Line.is_comment(self) -> Bool { @text.trim().starts_with("#") and not has_line_break(@text) }
+// There are two kinds of comment. A whole line is one if it begins with #, whatever comes next.
+fn Line.is_whole_line_comment(self) -> Bool {
+  @text.trim().starts_with("#") and not @has_inner_break()
+}
 
-// After a line's time, a word such as #42 is a note and not a comment.
-fn starts_comment(words: [u8]) -> Bool {
+// A trailing comment comes after a line's time. There, a word such as #42 is a note or a name.
+fn starts_trailing_comment(words: [u8]) -> Bool {
   words.starts_with("#") and words.get(1) is not some('0'..='9')
 }
 
 // Returns a line's time and mark, and any comment after them, from its # on.
-fn Line.cut_at_comment(self) -> (Str, Str?) {
+fn Line.cut_trailing_comment(self) -> (Str, Str?) {
   for at in 1..@text.size {
-    if @text[at - 1].is_space() and starts_comment(@text.bytes[at..]) {
+    if @text[at - 1].is_space() and starts_trailing_comment(@text.bytes[at..]) {
       return (@text[..at], @text[at..])
     }
   }
@@ -107,11 +103,11 @@ fn Line.cut_at_comment(self) -> (Str, Str?) {
   (@text, none)
 }
 
-pub fn Line.comment(self) -> Str? {
-  if @is_comment() { @text } else { @cut_at_comment().1 }
+pub fn Line.comment_of_either_kind(self) -> Str? {
+  if @is_whole_line_comment() { @text } else { @cut_trailing_comment().1 }
 }
 
-fn Line.is_ignored(self) -> Bool { @text.is_blank() or @is_comment() }
+fn Line.is_ignored(self) -> Bool { @text.is_blank() or @is_whole_line_comment() }
 
 fn Line.date(self) -> time.Date? {
   date = try time.Date.parse(@text.trim())
@@ -130,7 +126,7 @@ pub fn parse(text: Str) -> Diary {
       page.add(line)
     } else if line.is_ignored() {
       diary.preamble.push(line)
-    } else if has_line_break(line.text) {
+    } else if line.has_inner_break() {
       fail BadLine { line: line.number, flaw: :not_one_line }
     } else {
       fail NoDate { line: line.number }
@@ -152,8 +148,8 @@ fn Page.add(edit self, line: Line) {
 }
 
 fn parse_entry(line: Line) -> Entry {
-  if has_line_break(line.text) { fail Flaw.not_one_line }
-  words = line.cut_at_comment().0.words().list()
+  if line.has_inner_break() { fail Flaw.not_one_line }
+  words = line.cut_trailing_comment().0.words().list()
   time = clock.parse_time(words[0]) else fail Flaw.not_a_time
   Entry { line: line.number, time, mark: parse_mark(words[1..]) }
 }

@@ -1,10 +1,14 @@
-// What a day's marks mean, minute by minute. Only claims use this, and untangle.stet is proved to
-// agree with it, so the two must share no code.
+// What a day's marks mean, minute by minute. Only claims use these functions, and untangle.stet is
+// proved to agree with them, so the two must share no code.
 //
 // `minutes` has the settled time of each entry, and `count` is how many entries have been read.
 import ./clock { Minute }
-import ./diary { Entry, Mark, OpenTask, Party, Task }
+import ./diary { Entry, Mark, Party, Task }
 import ./timeline { Interval, Timeline }
+
+// A task that has begun and hasn't ended. It's an interruption if `>` began it. untangle.stet keeps
+// its open tasks in this type too, so that a claim can say that the two lists are equal.
+pub data OpenTask { task: Task, is_interruption: Bool }
 
 // The last open task is the one in hand, and the others have been interrupted.
 pub spec fn in_hand(open: [OpenTask]) -> Task {

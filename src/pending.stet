@@ -124,7 +124,7 @@ fn held(books: Books, at: Int, reason: Text) -> PendingDay {
 
   page = books.days[at].page
   scope: Scope = if page.bad_lines.is_empty() {
-    named = page.entries.filter_map(entry => entry.mark.client())
+    named: List<Text> = page.entries.filter_map(entry => entry.mark.client())
     if named.all(name => books.terms.has(name)) { :only(Set.of(named)) } else { :everyone }
   } else {
     :everyone_onward(

@@ -63,7 +63,7 @@ fn comments_and_blanks(lines: [Line]) -> Text {
   var text = ""
   for line in lines {
     if line.text.is_blank() { text.add("\n") }
-    if line.comment() is some(comment) { text.add("{comment}\n") }
+    if line.comment_of_either_kind() is some(comment) { text.add("{comment}\n") }
   }
 
   text

@@ -1,7 +1,7 @@
 // Follows a day's marks, once their times are settled, to find whose each minute was.
 import ./clock { Minute }
-import ./diary { Entry, Mark, OpenTask, Task }
-import ./marks { cites_its_end, cites_its_start, makes_sense, open_after, owner }
+import ./diary { Entry, Mark, Task }
+import ./marks { OpenTask, cites_its_end, cites_its_start, makes_sense, open_after, owner }
 import ./timeline { Source, Timeline }
 
 pub data BadMark { line: Int, mistake: Mistake }
