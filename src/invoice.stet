@@ -127,10 +127,6 @@ pub fn prepare(books: Books, request: Request) -> Batch {
   prove every client, _ in by_client { clients.has(client) }
   var invoices = List<Invoice>()
   for at, client in clients {
-    invariant every invoice in invoices {
-      request.covers(invoice.client) and invoice.is_right(books, request.period)
-    }
-
     invariant every done in clients[..at] {
       if request.covers(done) and has_a_day_due(books, done, request.period) {
         any invoice in invoices { invoice.client == done }

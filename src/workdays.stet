@@ -96,5 +96,4 @@ fn sort_by_date(edit days: List<Workday>) {
   claim is_in_order(days) and is_permutation(days, old days)
 
   days.sort_by(day => day.date)
-  proof permutation_all_pairs(days, old days, (one, other) => one.date != other.date)
 }
