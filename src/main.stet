@@ -107,7 +107,7 @@ fn invoice_period(
   }
 
   Report {
-    text: invoice_layout.text(batch.invoices, wanted, books.terms),
+    text: invoice_layout.text(batch.invoices, wanted, agreed),
     is_clear: batch.pending_days.is_empty(),
   }
 }
