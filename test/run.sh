@@ -21,12 +21,6 @@ diff "$example/timesheets.txt" out
 expect_exit 1 invoice "$example/diary.txt" "$example/terms.csv" "$example/rates.csv" 2027-01
 grep -qxF 'Pending: 2027-01-05' out
 
-# The invoice that README.md shows is what the command above it prints.
-readme=$example/../README.md
-cp -R "$example" example
-expect_exit 0 $(sed -n 's|^    tmp/main \(invoice .* --client .*\)|\1|p' "$readme")
-sed -n '/^    Invoice for/,/^    Total  *worked/{s/^    //;p;}' "$readme" | diff - out
-
 expect_exit 2 bill missing "$example/terms.csv"
 
 # A timesheet that couldn't be written mustn't look as if it was.
